@@ -1,0 +1,14 @@
+# Notes
+
+## Open questions about the spec
+- **Which schemes?** The spec names none. We offer Heesch's 28, which are all the ways for one lopsided tile to fill the plane by sliding, turning and flipping. Schemes with mirror lines are left out, since an edge on a mirror can't be reshaped.
+- **What's repeated in a "repeated zigzag rule"?** It could be repeated along an edge, like a saw, or on its own result, like a snowflake. We offer both.
+- **May corners be dragged?** We say yes, except for a corner that the pattern turns about.
+
+## Rules that must always hold
+1. Partner edges are exact copies of each other, in lattice coordinates.
+2. The outline is closed, and never touches or crosses itself.
+3. A refused edit leaves the tile as it was, and an edit that's accepted does what was asked.
+4. The copies fit together, with no gap and no overlap.
+5. No copy that shows in a window is missing from its placements.
+6. Tiles that share an edge never get the same color, and the colors repeat.
