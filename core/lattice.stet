@@ -1,0 +1,80 @@
+// Whole-number coordinates, in which every slide, turn and flip of a tiling is exact, and how they
+// relate to the plane that an artist sees.
+
+// A point of the lattice. On a triangular grid, its axes are 60 degrees apart.
+pub data Point { x: Int, y: Int }
+
+// A position in the plane, whose axes are at right angles. One unit is one step of the lattice.
+pub data Position { x: F64, y: F64 }
+
+// Takes (x, y) to (xx * x + xy * y + shift.x, yx * x + yy * y + shift.y).
+pub data Transform { xx: Int, xy: Int, yx: Int, yy: Int, shift: Point = Point { x: 0, y: 0 } }
+
+pub const identity = Transform { xx: 1, xy: 0, yx: 0, yy: 1 }
+
+pub fn Transform.apply(self, point: Point) -> Point {
+  Point { x: @xx * point.x + @xy * point.y + @shift.x, y: @yx * point.x + @yy * point.y + @shift.y }
+}
+
+// The transform that applies `first`, and then this one.
+pub fn Transform.after(self, first: Transform) -> Transform {
+  Transform {
+    xx: @xx * first.xx + @xy * first.yx,
+    xy: @xx * first.xy + @xy * first.yy,
+    yx: @yx * first.xx + @yy * first.yx,
+    yy: @yx * first.xy + @yy * first.yy,
+    shift: @apply(first.shift),
+  }
+}
+
+// This transform, followed by a slide.
+pub fn Transform.slid(self, x: Int, y: Int) -> Transform {
+  Transform { ..self, shift: Point { x: @shift.x + x, y: @shift.y + y } }
+}
+
+fn Transform.determinant(self) -> Int { @xx * @yy - @xy * @yx }
+
+// Whether the transform makes a mirror image.
+pub fn Transform.is_flip(self) -> Bool { @determinant() < 0 }
+
+// The transform that undoes this one, which has to keep areas as they are.
+pub fn Transform.inverse(self) -> Transform {
+  sign = @determinant()
+  if sign.abs() != 1 {
+    panic("only a transform that keeps areas has an exact inverse")
+  }
+
+  linear = Transform { xx: sign * @yy, xy: -sign * @xy, yx: -sign * @yx, yy: sign * @xx }
+  back = linear.apply(@shift)
+  linear.slid(-back.x, -back.y)
+}
+
+// Turns by a third or a sixth are only exact on a triangular grid. Each row of a grid is
+// `row_height` above the one before it, and `lean` half steps to the right.
+pub table Grid | lean: Int | row_height: F64 {
+  square       | 0         | 1.0
+  triangular   | 1         | 0.8660254037844386
+}
+
+pub fn Grid.position(self, point: Point) -> Position {
+  Position { x: F64(point.x) + F64(@lean) * F64(point.y) / 2.0, y: F64(point.y) * @row_height }
+}
+
+// The closest point in the closest row of the lattice. It's none if the position isn't finite, or
+// is too far out for an Int.
+pub fn Grid.snap(self, position: Position) -> Point? {
+  row = (position.y / @row_height).round()
+  column = (position.x - F64(@lean) * row / 2.0).round()
+  Point { x: try column.to_int(), y: try row.to_int() }
+}
+
+// The same transform in the plane, in the order that SVG's matrix() and a canvas take.
+pub fn Grid.matrix(self, transform: Transform) -> [F64; 6] {
+  right = @position(Point { x: transform.xx, y: transform.yx })
+  next_row = @position(Point { x: transform.xy, y: transform.yy })
+  origin = @position(transform.shift)
+  lean = F64(@lean) / 2.0
+  up_x = (next_row.x - lean * right.x) / @row_height
+  up_y = (next_row.y - lean * right.y) / @row_height
+  [right.x, right.y, up_x, up_y, origin.x, origin.y]
+}
