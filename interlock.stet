@@ -4,8 +4,14 @@
 pub module
 
 import ./core/lattice
+import ./core/layout
+import ./core/scheme
+
+pub type Symmetry = scheme.Symmetry
 
 pub type Point = lattice.Point
 pub type Position = lattice.Position
 pub type Transform = lattice.Transform
 pub type Grid = lattice.Grid
+pub type Scheme = scheme.Scheme
+pub type Link = layout.Link

@@ -1,0 +1,78 @@
+// What follows from a scheme: its starting corners, and which edges are partners. All of it is
+// worked out when the package is built.
+
+import ./lattice { Grid, Point, Transform }
+import ./scheme { Scheme }
+
+// The lattice steps in one step of the schemes' table. It makes a tile about 120,000 steps across,
+// which is fine enough that nobody sees a point snap to the lattice.
+const scale = 10_000
+
+// `transform` lays an edge on its partner. A flip keeps the order of its points, and a slide or a
+// turn reverses it.
+pub data Link { partner: Size, transform: Transform }
+
+// Edge i runs from corner i to the next corner, and links[i] is its link.
+pub type Layout {
+  pub readonly grid: Grid,
+  pub readonly cell_width: Int,
+  pub readonly cell_height: Int,
+  pub readonly aspects: List<Transform>,
+  pub readonly corners: List<Point>,
+  pub readonly links: List<Link>,
+}
+
+const layouts: List<Layout> = Scheme.all.map(work_out)
+
+pub fn layout_of(scheme: Scheme) -> read Layout { layouts[Int(scheme)] }
+
+fn work_out(scheme: Scheme) -> Layout {
+  (width, height) = (scheme.cell.0 * scale, scheme.cell.1 * scale)
+  cell = Cell { width, height, aspects: scheme.symmetry.aspects(width, height) }
+  corners = cell.with_pivots(scheme.shape.map(((x, y)) => Point { x: x * scale, y: y * scale }))
+  Layout {
+    grid: scheme.grid,
+    cell_width: width,
+    cell_height: height,
+    aspects: cell.aspects,
+    corners,
+    links: List.filled_by(corners.size, edge => cell.find_link(corners, edge)),
+  }
+}
+
+// One repeat of the pattern.
+type Cell { width: Int, height: Int, aspects: List<Transform> }
+
+// Adds a corner in the middle of each side that turns onto itself. Its halves are then partners
+// like any others, so no edge is its own partner.
+fn Cell.with_pivots(self, shape: [Point]) -> List<Point> {
+  var corners = List<Point>()
+  for side, start in shape {
+    corners.push(start)
+    if @find_link(shape, side).partner == side {
+      end = shape[(side + 1) % shape.size]
+      corners.push(Point { x: (start.x + end.x) / 2, y: (start.y + end.y) / 2 })
+    }
+  }
+
+  corners
+}
+
+// Finds the move of the pattern that lays an edge on one of the same tile's, from the outside.
+fn Cell.find_link(self, corners: [Point], edge: Size) -> Link {
+  (start, end) = (corners[edge], corners[(edge + 1) % corners.size])
+  for partner in 0..corners.size {
+    (first, last) = (corners[partner], corners[(partner + 1) % corners.size])
+    for aspect in @aspects {
+      (new_start, new_end) = if aspect.is_flip() { (first, last) } else { (last, first) }
+      turned = aspect.apply(start)
+      (x, y) = (new_start.x - turned.x, new_start.y - turned.y)
+      transform = aspect.slid(x, y)
+      if x % @width == 0 and y % @height == 0 and transform.apply(end) == new_end {
+        return Link { partner, transform }
+      }
+    }
+  }
+
+  panic("a scheme's shape has an edge with no partner")
+}
