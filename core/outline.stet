@@ -1,0 +1,105 @@
+// Finds where a closed outline touches or crosses itself, in exact arithmetic.
+
+import ./lattice { Point }
+
+// The largest coordinate for which the products below fit in an Int.
+pub const max_coordinate = 1_000_000_000
+
+pub fn is_in_range(point: Point) -> Bool {
+  -max_coordinate <= point.x <= max_coordinate and -max_coordinate <= point.y <= max_coordinate
+}
+
+pub data Segment { from: Point, to: Point }
+
+// A box includes its border.
+pub data Bounds { left: Int, bottom: Int, right: Int, top: Int }
+
+fn Bounds.joined(self, other: Bounds) -> Bounds {
+  Bounds {
+    left: min(@left, other.left),
+    bottom: min(@bottom, other.bottom),
+    right: max(@right, other.right),
+    top: max(@top, other.top),
+  }
+}
+
+fn Bounds.meets(self, other: Bounds) -> Bool {
+  @left <= other.right and other.left <= @right and @bottom <= other.top and other.bottom <= @top
+}
+
+fn Segment.bounds(self) -> Bounds {
+  Bounds {
+    left: min(@from.x, @to.x),
+    bottom: min(@from.y, @to.y),
+    right: max(@from.x, @to.x),
+    top: max(@from.y, @to.y),
+  }
+}
+
+// Positive if the point is on the segment's left, negative on its right, and 0 on its line.
+fn Segment.side(self, point: Point) -> Int {
+  (@to.x - @from.x) * (point.y - @from.y) - (@to.y - @from.y) * (point.x - @from.x)
+}
+
+// Whether all of the other segment is on one side of this one's line.
+fn Segment.clears(self, other: Segment) -> Bool {
+  (from, to) = (@side(other.from), @side(other.to))
+  (from > 0 and to > 0) or (from < 0 and to < 0)
+}
+
+fn Segment.touches(self, other: Segment) -> Bool {
+  @bounds().meets(other.bounds()) and not @clears(other) and not other.clears(self)
+}
+
+// Whether the next segment runs back along this one, or either has no length.
+fn Segment.is_retraced_by(self, next: Segment) -> Bool {
+  onward = (@to.x - @from.x) * (next.to.x - @to.x) + (@to.y - @from.y) * (next.to.y - @to.y)
+  @side(next.to) == 0 and onward <= 0
+}
+
+// Consecutive segments have to share their joint, and no others may share anything.
+fn clash(segments: [Segment], early: Size, late: Size) -> Bool {
+  if late == early + 1 { return segments[early].is_retraced_by(segments[late]) }
+  if early == 0 and late == segments.size - 1 { return segments[late].is_retraced_by(segments[0]) }
+  segments[early].touches(segments[late])
+}
+
+// Two segments of an outline that touch where they shouldn't.
+pub data Contact { first: Segment, second: Segment }
+
+// The outline's last point is joined to its first.
+pub fn find_contact(outline: [Point]) -> Contact? {
+  require outline.size >= 3, outline.all(is_in_range)
+
+  segments = List.filled_by(outline.size, index => {
+    Segment {
+      from: outline[index],
+      to: outline[if index + 1 == outline.size { 0 } else { index + 1 }],
+    }
+  })
+
+  (early, late) =
+    try find_clash(segments, 0, segments.size, List.filled_by(segments.size, index => index))
+  Contact { first: segments[early], second: segments[late] }
+}
+
+// Looks for a clash between a segment in start..end and a later one among the candidates.
+//
+// A stretch of an outline stays in a small box, which few other segments enter. So halving the
+// stretch and dropping the candidates outside its box takes about n log n steps in all.
+fn find_clash(segments: [Segment], start: Size, end: Size, candidates: [Size]) -> (Size, Size)? {
+  var bounds = segments[start].bounds()
+  for index in start + 1..end { bounds = bounds.joined(segments[index].bounds()) }
+  near = candidates.filter(late => late > start and bounds.meets(segments[late].bounds()))
+
+  if end - start == 1 {
+    for late in near {
+      if clash(segments, start, late) { return (start, late) }
+    }
+
+    return none
+  }
+
+  middle = start + (end - start) / 2
+  find_clash(segments, start, middle, near) else find_clash(segments, middle, end, near)
+}
