@@ -5,13 +5,22 @@ pub module
 
 import ./core/lattice
 import ./core/layout
+import ./core/outline
 import ./core/scheme
+import ./core/tile
 
+pub type Scheme = scheme.Scheme
 pub type Symmetry = scheme.Symmetry
+
+pub type Tile = tile.Tile
+pub type PointId = tile.PointId
+pub type Link = layout.Link
+
+pub type Refusal = tile.Refusal
+pub type Contact = outline.Contact
+pub type Segment = outline.Segment
 
 pub type Point = lattice.Point
 pub type Position = lattice.Position
 pub type Transform = lattice.Transform
 pub type Grid = lattice.Grid
-pub type Scheme = scheme.Scheme
-pub type Link = layout.Link

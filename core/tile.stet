@@ -1,0 +1,114 @@
+// A tile, and the edits that reshape it. Each edit works on a copy of the edges, which replaces
+// them only if its outline is sound.
+
+import ./lattice { Grid, Point }
+import ./layout { Link, layout_of }
+import ./outline { Contact, find_contact, is_in_range, max_coordinate }
+import ./scheme { Scheme }
+
+// The edges run counterclockwise. Each lists its points from one corner to the next, with both
+// corners. The points between those are its bends.
+pub type Tile { pub readonly scheme: Scheme, pub readonly edges: List<List<Point>> }
+
+pub Tile is Equal
+
+// Names tile.edges[edge][index].
+pub data PointId { edge: Int, index: Int }
+
+// Why an edit was refused.
+pub type Refusal = touches_itself(Contact) | out_of_range | no_such_edge | no_such_point | is_corner
+
+Refusal is Shown {
+  fn text(self) -> Text {
+    match self {
+      :touches_itself(_) => "the outline would touch or cross itself"
+      :out_of_range => "a coordinate would be beyond {max_coordinate.with_commas()} either way"
+      :no_such_edge => "the tile has no such edge"
+      :no_such_point => "the edge has no such point"
+      :is_corner => "that point is a corner"
+    }
+  }
+}
+
+// The scheme's starting shape, with straight edges.
+pub fn Tile.new(scheme: Scheme) -> Tile {
+  corners = layout_of(scheme).corners
+  edges = List.filled_by(corners.size, edge => {
+    path: List<Point> = [corners[edge], corners[(edge + 1) % corners.size]]
+    path
+  })
+
+  Tile { scheme, edges }
+}
+
+pub fn Tile.grid(self) -> Grid { layout_of(@scheme).grid }
+
+// For each edge, its partner and the transform that lays it there.
+pub fn Tile.links(self) -> [Link] { layout_of(@scheme).links }
+
+// Every point once, counterclockwise from the first corner.
+pub fn Tile.outline(self) -> List<Point> { outline_of(@edges) }
+
+// Replaces all of an edge's bends, and its partner's with their copies.
+pub fn Tile.set_bends(edit self, edge: Int, bends: [Point]) fails Refusal {
+  before = @path(edge)
+  if not bends.all(is_in_range) { fail :out_of_range }
+  path = [before[0]] + bends + [before[before.size - 1]]
+  link = @links()[edge]
+
+  var edges = copy @edges
+  edges[link.partner] = carried(path, link)
+  edges[edge] = path
+  check_outline(edges)
+  @edges = edges
+}
+
+// Adds a point just before the one that `id` names, so that `id` then names the new point.
+pub fn Tile.add_point(edit self, id: PointId, point: Point) fails Refusal {
+  path = @path_with(id)
+  if id.index == 0 { fail :is_corner }
+  @set_bends(id.edge, path[1..id.index] + [point] + path[id.index..path.size - 1])
+}
+
+// Drags a point. Only where it ends up matters, so it may jump over other parts of the outline.
+pub fn Tile.move_point(edit self, id: PointId, to: Point) fails Refusal {
+  path = @path_with(id)
+  if id.index == 0 or id.index == path.size - 1 { fail :is_corner }
+  @set_bends(id.edge, path[1..id.index] + [to] + path[id.index + 1..path.size - 1])
+}
+
+// Removes a bend, and joins the points on either side of it.
+pub fn Tile.remove_point(edit self, id: PointId) fails Refusal {
+  path = @path_with(id)
+  if id.index == 0 or id.index == path.size - 1 { fail :is_corner }
+  @set_bends(id.edge, path[1..id.index] + path[id.index + 1..path.size - 1])
+}
+
+fn Tile.path(self, edge: Int) -> [Point] fails Refusal {
+  if not (0 <= edge < @edges.size) { fail :no_such_edge }
+  @edges[edge]
+}
+
+fn Tile.path_with(self, id: PointId) -> [Point] fails Refusal {
+  path = @path(id.edge)
+  if not (0 <= id.index < path.size) { fail :no_such_point }
+  path
+}
+
+// An edge's points as its partner has them.
+fn carried(path: [Point], link: Link) -> List<Point> {
+  copies = path.map(point => link.transform.apply(point))
+  if link.transform.is_flip() { copies } else { copies.reversed() }
+}
+
+fn outline_of(edges: [List<Point>]) -> List<Point> {
+  var points = List<Point>()
+  for path in edges { points.extend(path[..path.size - 1]) }
+  points
+}
+
+fn check_outline(edges: [List<Point>]) fails Refusal {
+  points = outline_of(edges)
+  if not points.all(is_in_range) { fail :out_of_range }
+  if find_contact(points) is some(contact) { fail :touches_itself(contact) }
+}

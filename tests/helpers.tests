@@ -1,0 +1,40 @@
+import interlock { Point, PointId, Scheme, Tile }
+import random
+
+// A point, in thousands of steps. A starting tile is about 120 of those across.
+pub fn at(x: Int, y: Int) -> Point { Point { x: x * 1000, y: y * 1000 } }
+pub fn id(edge: Int, index: Int) -> PointId { PointId { edge, index } }
+
+pub fn twice_area(outline: [Point]) -> Int {
+  var total = 0
+  for index, from in outline {
+    to = outline[(index + 1) % outline.size]
+    total += from.x * to.y - to.x * from.y
+  }
+
+  total
+}
+
+// Tries one edit, which may be refused. It keeps to a coarse grid, so that points often land
+// exactly on other parts of the outline.
+pub fn edit_at_random(edit tile: Tile, edit rng: random.Rng) {
+  edge = rng.below(tile.edges.size)
+  spot = id(edge, rng.below(tile.edges[edge].size))
+  near = tile.edges[edge][spot.index]
+  to = Point { x: near.x + (rng.below(9) - 4) * 10_000, y: near.y + (rng.below(9) - 4) * 10_000 }
+  match rng.below(16) {
+    0 => tile.remove_point(spot)
+    1..=5 => tile.move_point(spot, to)
+    else => tile.add_point(id(edge, max(spot.index, 1)), to)  // Nothing goes before a corner.
+  }
+}
+
+// A tile that's far from its starting shape.
+pub fn mangled(scheme: Scheme, seed: u64) -> Tile {
+  var tile = Tile(scheme), rng = random.new(seed)
+  for _ in 0..200 {
+    edit_at_random(edit tile, edit rng) catch _ {}
+  }
+
+  tile
+}
