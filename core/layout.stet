@@ -2,6 +2,7 @@
 // worked out when the package is built.
 
 import ./lattice { Grid, Point, Transform }
+import ./outline { following }
 import ./scheme { Scheme }
 
 // The lattice steps in one step of the schemes' table. It makes a tile about 120,000 steps across,
@@ -50,7 +51,7 @@ fn Cell.with_pivots(self, shape: [Point]) -> List<Point> {
   for side, start in shape {
     corners.push(start)
     if @find_link(shape, side).partner == side {
-      end = shape[(side + 1) % shape.size]
+      end = shape[following(side, shape.size)]
       corners.push(Point { x: (start.x + end.x) / 2, y: (start.y + end.y) / 2 })
     }
   }
@@ -60,9 +61,9 @@ fn Cell.with_pivots(self, shape: [Point]) -> List<Point> {
 
 // Finds the move of the pattern that lays an edge on one of the same tile's, from the outside.
 fn Cell.find_link(self, corners: [Point], edge: Size) -> Link {
-  (start, end) = (corners[edge], corners[(edge + 1) % corners.size])
+  (start, end) = (corners[edge], corners[following(edge, corners.size)])
   for partner in 0..corners.size {
-    (first, last) = (corners[partner], corners[(partner + 1) % corners.size])
+    (first, last) = (corners[partner], corners[following(partner, corners.size)])
     for aspect in @aspects {
       (new_start, new_end) = if aspect.is_flip() { (first, last) } else { (last, first) }
       turned = aspect.apply(start)

@@ -9,6 +9,11 @@ pub fn is_in_range(point: Point) -> Bool {
   -max_coordinate <= point.x <= max_coordinate and -max_coordinate <= point.y <= max_coordinate
 }
 
+// The next index around a ring of `count` things.
+pub fn following(index: Size, count: Size) -> Size {
+  if index + 1 < count { index + 1 } else { 0 }
+}
+
 pub data Segment { from: Point, to: Point }
 
 // A box includes its border.
@@ -72,10 +77,7 @@ pub fn find_contact(outline: [Point]) -> Contact? {
   require outline.size >= 3, outline.all(is_in_range)
 
   segments = List.filled_by(outline.size, index => {
-    Segment {
-      from: outline[index],
-      to: outline[if index + 1 == outline.size { 0 } else { index + 1 }],
-    }
+    Segment { from: outline[index], to: outline[following(index, outline.size)] }
   })
 
   (early, late) =

@@ -1,9 +1,10 @@
 // A tile, and the edits that reshape it. Each edit works on a copy of the edges, which replaces
 // them only if its outline is sound.
 
+import ./corners { with_corner_at }
 import ./lattice { Grid, Point }
 import ./layout { Link, layout_of }
-import ./outline { Contact, find_contact, is_in_range, max_coordinate }
+import ./outline { Contact, find_contact, following, is_in_range, max_coordinate }
 import ./scheme { Scheme }
 
 // The edges run counterclockwise. Each lists its points from one corner to the next, with both
@@ -16,16 +17,23 @@ pub Tile is Equal
 pub data PointId { edge: Int, index: Int }
 
 // Why an edit was refused.
-pub type Refusal = touches_itself(Contact) | out_of_range | no_such_edge | no_such_point | is_corner
+pub type Refusal =
+  | touches_itself(Contact)
+  | is_pinned
+  | is_corner
+  | out_of_range
+  | no_such_edge
+  | no_such_point
 
 Refusal is Shown {
   fn text(self) -> Text {
     match self {
       :touches_itself(_) => "the outline would touch or cross itself"
+      :is_pinned => "the pattern turns about that corner, so it can't move"
+      :is_corner => "a corner can't be removed, and has to stay at the end of its edge"
       :out_of_range => "a coordinate would be beyond {max_coordinate.with_commas()} either way"
       :no_such_edge => "the tile has no such edge"
       :no_such_point => "the edge has no such point"
-      :is_corner => "that point is a corner"
     }
   }
 }
@@ -34,7 +42,7 @@ Refusal is Shown {
 pub fn Tile.new(scheme: Scheme) -> Tile {
   corners = layout_of(scheme).corners
   edges = List.filled_by(corners.size, edge => {
-    path: List<Point> = [corners[edge], corners[(edge + 1) % corners.size]]
+    path: List<Point> = [corners[edge], corners[following(edge, corners.size)]]
     path
   })
 
@@ -70,17 +78,40 @@ pub fn Tile.add_point(edit self, id: PointId, point: Point) fails Refusal {
   @set_bends(id.edge, path[1..id.index] + [point] + path[id.index..path.size - 1])
 }
 
-// Drags a point. Only where it ends up matters, so it may jump over other parts of the outline.
+// Drags a bend or a corner, along with its copies. Only where it ends up matters, so it may jump
+// over other parts of the outline.
 pub fn Tile.move_point(edit self, id: PointId, to: Point) fails Refusal {
   path = @path_with(id)
-  if id.index == 0 or id.index == path.size - 1 { fail :is_corner }
+  if @corner_at(id) is some(corner) { return @move_corner(corner, to) }
   @set_bends(id.edge, path[1..id.index] + [to] + path[id.index + 1..path.size - 1])
+}
+
+fn Tile.move_corner(edit self, corner: Size, to: Point) fails Refusal {
+  if not is_in_range(to) { fail :out_of_range }
+  corners = with_corner_at(@corners(), @links(), corner, to) else fail :is_pinned
+
+  var edges = copy @edges
+  for edge in 0..edges.size {
+    last = edges[edge].size - 1
+    edges[edge][0] = corners[edge]
+    edges[edge][last] = corners[following(edge, edges.size)]
+  }
+
+  check_outline(edges)
+  @edges = edges
+}
+
+// Whether a point is a corner that the pattern turns about, and so can't be dragged.
+pub fn Tile.is_pinned(self, id: PointId) -> Bool fails Refusal {
+  point = @path_with(id)[id.index]
+  corner = @corner_at(id) else return false
+  with_corner_at(@corners(), @links(), corner, Point { ..point, x: point.x + 1 }) is none
 }
 
 // Removes a bend, and joins the points on either side of it.
 pub fn Tile.remove_point(edit self, id: PointId) fails Refusal {
   path = @path_with(id)
-  if id.index == 0 or id.index == path.size - 1 { fail :is_corner }
+  if @corner_at(id) is not none { fail :is_corner }
   @set_bends(id.edge, path[1..id.index] + path[id.index + 1..path.size - 1])
 }
 
@@ -93,6 +124,13 @@ fn Tile.path_with(self, id: PointId) -> [Point] fails Refusal {
   path = @path(id.edge)
   if not (0 <= id.index < path.size) { fail :no_such_point }
   path
+}
+
+fn Tile.corners(self) -> List<Point> { @edges.map(path => path[0]) }
+
+fn Tile.corner_at(self, id: PointId) -> Size? {
+  if id.index == 0 { return id.edge }
+  if id.index == @edges[id.edge].size - 1 { following(id.edge, @edges.size) } else { none }
 }
 
 // An edge's points as its partner has them.

@@ -1,0 +1,39 @@
+// A corner is an end of two edges, so it takes their partners' ends along, and those take others.
+
+import ./lattice { Point }
+import ./layout { Link }
+import ./outline { following }
+
+// Moves one corner and all that are linked to it. It's none if they can't agree, which is when the
+// links lead back to the corner by a turn about it.
+pub fn with_corner_at(corners: [Point], links: [Link], corner: Size, to: Point) -> List<Point>? {
+  var moved = copy corners, at = corner, is_start = true
+  moved[corner] = to
+
+  // This visits the tiles around the corner in turn. Each has one of our corners there, and we
+  // leave it by the edge that we didn't come in by.
+  for _ in 0..corners.size {
+    link = links[if is_start { at } else if at == 0 { corners.size - 1 } else { at - 1 }]
+    lands_on_start = is_start == link.transform.is_flip()
+    next = if lands_on_start { link.partner } else { following(link.partner, corners.size) }
+    if next == corner { break }
+    moved[next] = link.transform.apply(moved[at])
+    at = next
+    is_start = not lands_on_start
+  }
+
+  if corners_agree(moved, links) { moved } else { none }
+}
+
+// Whether each link lays its edge's ends on its partner's.
+pub fn corners_agree(corners: [Point], links: [Link]) -> Bool {
+  for edge, link in links {
+    start = link.transform.apply(corners[edge])
+    end = link.transform.apply(corners[following(edge, corners.size)])
+    (first, last) = if link.transform.is_flip() { (start, end) } else { (end, start) }
+    if first != corners[link.partner] { return false }
+    if last != corners[following(link.partner, corners.size)] { return false }
+  }
+
+  true
+}
