@@ -8,6 +8,7 @@ import ./core/layout
 import ./core/outline
 import ./core/scheme
 import ./core/tile
+import ./core/zigzag
 
 pub type Scheme = scheme.Scheme
 pub type Symmetry = scheme.Symmetry
@@ -15,6 +16,10 @@ pub type Symmetry = scheme.Symmetry
 pub type Tile = tile.Tile
 pub type PointId = tile.PointId
 pub type Link = layout.Link
+
+pub type Zigzag = zigzag.Zigzag
+pub type Offset = zigzag.Offset
+pub type Repeats = zigzag.Repeats
 
 pub type Refusal = tile.Refusal
 pub type Contact = outline.Contact

@@ -6,6 +6,7 @@ import ./lattice { Grid, Point }
 import ./layout { Link, layout_of }
 import ./outline { Contact, find_contact, following, is_in_range, max_coordinate }
 import ./scheme { Scheme }
+import ./zigzag { Repeats, Zigzag }
 
 // The edges run counterclockwise. Each lists its points from one corner to the next, with both
 // corners. The points between those are its bends.
@@ -24,6 +25,7 @@ pub type Refusal =
   | out_of_range
   | no_such_edge
   | no_such_point
+  | too_many_points(Int)
 
 Refusal is Shown {
   fn text(self) -> Text {
@@ -32,6 +34,8 @@ Refusal is Shown {
       :is_pinned => "the pattern turns about that corner, so it can't move"
       :is_corner => "a corner can't be removed, and has to stay at the end of its edge"
       :out_of_range => "a coordinate would be beyond {max_coordinate.with_commas()} either way"
+      :too_many_points(limit) =>
+        "the outline would have more than {limit.with_commas()} points, which is max_points"
       :no_such_edge => "the tile has no such edge"
       :no_such_point => "the edge has no such point"
     }
@@ -113,6 +117,29 @@ pub fn Tile.remove_point(edit self, id: PointId) fails Refusal {
   path = @path_with(id)
   if @corner_at(id) is not none { fail :is_corner }
   @set_bends(id.edge, path[1..id.index] + path[id.index + 1..path.size - 1])
+}
+
+// Replaces each segment of an edge with `repeats` copies of a rule, end to end. Each further round
+// applies the rule to every segment that the last one made. The size grows quickly with the rounds,
+// so it's refused if the outline would have more than `max_points`.
+pub fn Tile.zigzag(
+  edit self,
+  edge: Int,
+  rule: Zigzag,
+  repeats: Repeats = 1,
+  rounds: Size = 1,
+  max_points: Size = 1_000_000,
+) fails Refusal {
+  path = @path(edge)
+  growth = rule.growth(repeats, rounds) else fail :too_many_points(max_points)
+
+  // The edge and its partner grow alike.
+  growing = 2 * (path.size - 1)
+  others = @edges.sum(points => points.size - 1) - growing
+  if growth > (max_points - others) / growing { fail :too_many_points(max_points) }
+
+  points = rule.applied(path, @grid(), repeats, rounds) else fail :out_of_range
+  @set_bends(edge, points[1..points.size - 1])
 }
 
 fn Tile.path(self, edge: Int) -> [Point] fails Refusal {

@@ -1,0 +1,72 @@
+import interlock { Offset, Scheme, Tile, Zigzag }
+import ./helpers { at, twice_area }
+
+fn peak(out: F64) -> Zigzag { Zigzag { bends: [Offset { along: 0.5, out }] } }
+
+test "a rule is repeated along an edge, and along its partner" {
+  var tile = Tile(:square_slide)
+  tile.zigzag(0, peak(0.25), repeats: 2)
+  expect tile.edges[0] == [at(0, 0), at(30, -15), at(60, 0), at(90, -15), at(120, 0)]
+  expect tile.edges[2] == [at(120, 120), at(90, 105), at(60, 120), at(30, 105), at(0, 120)]
+}
+
+test "each round applies the rule to the last one's segments" {
+  var at_once = Tile(:hexagon_slide), in_turn = Tile(:hexagon_slide)
+  at_once.zigzag(1, Zigzag.snowflake(), rounds: 3)
+  for _ in 0..3 { in_turn.zigzag(1, Zigzag.snowflake()) }
+  expect at_once == in_turn and at_once.edges[1].size == 65
+}
+
+test "a rule keeps its shape on a triangular grid" {
+  var tile = Tile(:triangle_half_turn)
+  tile.zigzag(0, Zigzag.snowflake())
+  expect tile.edges[0] == [at(0, 0), at(30, 0), at(60, -30), at(60, 0), at(90, 0)]
+}
+
+test "every scheme takes a zigzag on all of its edges" {
+  var tile = Tile(each(Scheme.all))
+  area = twice_area(tile.outline())
+
+  // The sharpest corner is 30 degrees, which leaves no room for a steep rule.
+  rule = Zigzag { bends: [Offset { along: 0.25, out: 0.02 }, Offset { along: 0.75, out: -0.02 }] }
+  for edge, link in copy tile.links() {
+    if edge < link.partner { tile.zigzag(edge, rule, repeats: 3, rounds: 2) }
+  }
+
+  expect tile.outline().size == 27 * tile.edges.size and twice_area(tile.outline()) == area
+}
+
+test "a zigzag is refused if it crosses the outline, or is finer than the lattice" {
+  var tile = Tile(:square_slide)
+  tile.zigzag(1, peak(0.4))
+  before = tile
+  expect tile.zigzag(0, peak(-1.5)) fails :touches_itself(_)
+  expect tile.zigzag(0, peak(0.0), rounds: 17) fails :touches_itself(_)
+  expect tile == before
+}
+
+test "a rule with a wild number is refused" {
+  var tile = Tile(:square_slide)
+  expect tile.zigzag(
+    0,
+    peak(each(0.0 / 0.0, F64.infinity(), 1e9, -1e300)),
+    rounds: 2,
+  ) fails :out_of_range
+}
+
+test "max_points counts the whole outline" {
+  var tile = Tile(:square_slide)
+  rule = Zigzag.battlement()
+  expect tile.zigzag(0, rule, rounds: each(7, 1 << 50)) fails :too_many_points(1_000_000)
+  expect tile.zigzag(0, rule, repeats: Int.max_value()) fails :too_many_points(1_000_000)
+  expect tile.zigzag(0, rule, rounds: 2, max_points: each(0, 129)) fails :too_many_points(_)
+  tile.zigzag(0, rule, rounds: 2, max_points: 130)
+  expect tile.outline().size == 130
+}
+
+test "no rounds, or a rule with no bends, changes nothing" {
+  var tile = Tile(:square_slide)
+  tile.zigzag(0, Zigzag.snowflake(), rounds: 0)
+  tile.zigzag(0, Zigzag { bends: [] }, rounds: 1 << 50)
+  expect tile == Tile(:square_slide)
+}
