@@ -6,6 +6,7 @@ pub module
 import ./core/lattice
 import ./core/layout
 import ./core/outline
+import ./core/placements
 import ./core/scheme
 import ./core/tile
 import ./core/zigzag
@@ -24,6 +25,10 @@ pub type Repeats = zigzag.Repeats
 pub type Refusal = tile.Refusal
 pub type Contact = outline.Contact
 pub type Segment = outline.Segment
+
+pub type Window = placements.Window
+pub type Placement = placements.Placement
+pub type WindowError = placements.WindowError
 
 pub type Point = lattice.Point
 pub type Position = lattice.Position

@@ -19,7 +19,11 @@ pub data Segment { from: Point, to: Point }
 // A box includes its border.
 pub data Bounds { left: Int, bottom: Int, right: Int, top: Int }
 
-fn Bounds.joined(self, other: Bounds) -> Bounds {
+pub fn Bounds.of(point: Point) -> Bounds {
+  Bounds { left: point.x, bottom: point.y, right: point.x, top: point.y }
+}
+
+pub fn Bounds.joined(self, other: Bounds) -> Bounds {
   Bounds {
     left: min(@left, other.left),
     bottom: min(@bottom, other.bottom),
@@ -32,14 +36,7 @@ fn Bounds.meets(self, other: Bounds) -> Bool {
   @left <= other.right and other.left <= @right and @bottom <= other.top and other.bottom <= @top
 }
 
-fn Segment.bounds(self) -> Bounds {
-  Bounds {
-    left: min(@from.x, @to.x),
-    bottom: min(@from.y, @to.y),
-    right: max(@from.x, @to.x),
-    top: max(@from.y, @to.y),
-  }
-}
+fn Segment.bounds(self) -> Bounds { Bounds.of(@from).joined(Bounds.of(@to)) }
 
 // Positive if the point is on the segment's left, negative on its right, and 0 on its line.
 fn Segment.side(self, point: Point) -> Int {

@@ -5,6 +5,7 @@ import ./corners { with_corner_at }
 import ./lattice { Grid, Point }
 import ./layout { Link, layout_of }
 import ./outline { Contact, find_contact, following, is_in_range, max_coordinate }
+import ./placements { Placement, Window, WindowError, covering, view_of }
 import ./scheme { Scheme }
 import ./zigzag { Repeats, Zigzag }
 
@@ -60,6 +61,13 @@ pub fn Tile.links(self) -> [Link] { layout_of(@scheme).links }
 
 // Every point once, counterclockwise from the first corner.
 pub fn Tile.outline(self) -> List<Point> { outline_of(@edges) }
+
+// The copies that cover a window: each one whose bounding box meets it, so a few may be just out of
+// sight. It fails if there are more than `max_tiles`.
+pub fn Tile.placements(self, window: Window, max_tiles: Size = 1_000_000) -> List<Placement>
+    fails WindowError {
+  covering(layout_of(@scheme), @outline(), view_of(window, @grid()), max_tiles)
+}
 
 // Replaces all of an edge's bends, and its partner's with their copies.
 pub fn Tile.set_bends(edit self, edge: Int, bends: [Point]) fails Refusal {

@@ -1,0 +1,99 @@
+// Finds the copies of a tile that cover a window.
+
+import ./lattice { Grid, Point, Transform }
+import ./layout { Layout }
+import ./outline { Bounds }
+
+// A rectangle of the plane, from (x, y) to (x + width, y + height).
+pub data Window { x: F64, y: F64, width: F64, height: F64 }
+
+// One copy of the tile, which `transform` puts in its place. `column` and `row` say which repeat of
+// the pattern it's in, and `aspect` which of that repeat's tiles it is, so together they name it in
+// every window.
+pub data Placement { aspect: Size, column: Int, row: Int, transform: Transform }
+
+pub type WindowError = bad_window | too_many_tiles(Int)
+
+WindowError is Shown {
+  fn text(self) -> Text {
+    match self {
+      :bad_window => "a window's size can't be negative, and it has to be within 2^52 of the origin"
+      :too_many_tiles(limit) =>
+        "the window needs more than {limit.with_commas()} tiles, which is max_tiles"
+    }
+  }
+}
+
+// Beyond this, a float can't count half steps of the lattice.
+const max_position = 4_503_599_627_370_496.0
+
+// A window is slanted on a triangular lattice. It's a plain box again in "upright" coordinates,
+// which count half steps across the plane, and rows up it.
+fn upright(grid: Grid, point: Point) -> Point {
+  Point { x: 2 * point.x + grid.lean * point.y, y: point.y }
+}
+
+// The smallest upright box that holds the window.
+pub fn view_of(window: Window, grid: Grid) -> Bounds fails WindowError {
+  Window { x, y, width, height } = window
+  if not (width >= 0.0 and height >= 0.0) { fail :bad_window }
+  (right, top) = (x + width, y + height)
+  if not [x, y, right, top].all(side => side.abs() <= max_position) { fail :bad_window }
+  Bounds {
+    left: whole((2.0 * x).floor()),
+    bottom: whole((y / grid.row_height).floor()),
+    right: whole((2.0 * right).ceil()),
+    top: whole((top / grid.row_height).ceil()),
+  }
+}
+
+fn whole(number: F64) -> Int { number.to_int() else panic("the window's range was checked") }
+
+// Every copy of the outline whose own upright box meets the view.
+pub fn covering(layout: Layout, outline: [Point], view: Bounds, max_tiles: Size) -> List<Placement>
+    fails WindowError {
+  // Even a line meets a new tile in every second row. This saves a long walk through the rows of a
+  // thin window, which may have no tiles of some aspect to count.
+  if (view.top - view.bottom) / layout.cell_height / 2 > max_tiles {
+    fail :too_many_tiles(max_tiles)
+  }
+
+  var placements = List<Placement>()
+  for aspect in 0..layout.aspects.size {
+    reach = upright_reach(layout.grid, layout.aspects[aspect], outline)
+    (first_row, end_row) =
+      steps_between(view.bottom - reach.top, view.top - reach.bottom, layout.cell_height)
+    for row in first_row..end_row {
+      lean = layout.grid.lean * (row * layout.cell_height)
+      (first, end) = steps_between(
+        view.left - reach.right - lean,
+        view.right - reach.left - lean,
+        2 * layout.cell_width,
+      )
+      if end - first > max_tiles - placements.size { fail :too_many_tiles(max_tiles) }
+      for column in first..end { placements.push(placement_at(layout, aspect, column, row)) }
+    }
+  }
+
+  placements
+}
+
+fn placement_at(layout: Layout, aspect: Size, column: Int, row: Int) -> Placement {
+  transform = layout.aspects[aspect].slid(column * layout.cell_width, row * layout.cell_height)
+  Placement { aspect, column, row, transform }
+}
+
+// The upright box around a transformed outline.
+fn upright_reach(grid: Grid, transform: Transform, outline: [Point]) -> Bounds {
+  var reach = Bounds.of(upright(grid, transform.apply(outline[0])))
+  for point in outline {
+    reach = reach.joined(Bounds.of(upright(grid, transform.apply(point))))
+  }
+
+  reach
+}
+
+// The range first..end of the numbers n for which n * step is in low..=high.
+fn steps_between(low: Int, high: Int, step: Int) -> (Int, Int) {
+  (low.ceil_div(step), high.floor_div(step) + 1)
+}

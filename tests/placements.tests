@@ -1,0 +1,86 @@
+import interlock { Placement, Point, Position, Scheme, Tile, Window }
+import random
+import ./helpers { mangled }
+
+fn window_at(x: F64, y: F64, width: F64, height: F64) -> Window { Window { x, y, width, height } }
+
+// The outline as it's drawn, measured from the window's corner.
+fn drawn(tile: Tile, placement: Placement, window: Window) -> List<Position> {
+  [a, b, c, d, e, f] = tile.grid().matrix(placement.transform)
+  tile.outline().map(point => {
+    Position { x, y } = tile.grid().position(point)
+    Position { x: a * x + c * y + (e - window.x), y: b * x + d * y + (f - window.y) }
+  })
+}
+
+fn holds(shape: [Position], spot: Position) -> Bool {
+  var is_inside = false
+  for index, from in shape {
+    to = shape[(index + 1) % shape.size]
+    if (from.y > spot.y) == (to.y > spot.y) { continue }
+    crossing = from.x + (spot.y - from.y) / (to.y - from.y) * (to.x - from.x)
+    if crossing > spot.x { is_inside = not is_inside }
+  }
+
+  is_inside
+}
+
+test "each spot of a window is in exactly one tile, however the tile was edited" {
+  tile = mangled(each(Scheme.all), each(1, 2, 3))
+  window = each(
+    window_at(-250_000.5, -130_000.25, 500_000.0, 400_000.0),
+    window_at(7e11, -3e11, 10.0, 900_000.0),
+    window_at(-4e9, 5e9, 900_000.0, 10.0),
+  )
+
+  shapes = tile.placements(window).map(placement => drawn(tile, placement, window))
+  var rng = random.new(7)
+  for _ in 0..150 {
+    spot = Position { x: rng.float() * window.width, y: rng.float() * window.height }
+    expect shapes.count(shape => holds(shape, spot)) == 1
+  }
+}
+
+test "no placement is far from the window" {
+  tile = mangled(each(Scheme.all), 4)
+  window = window_at(1e6, -2e6, 1000.0, 3e6)
+  for placement in tile.placements(window) {
+    shape = drawn(tile, placement, window)
+    expect shape.any(spot => spot.x >= -1.0) and shape.any(spot => spot.x <= window.width + 1.0)
+    expect shape.any(spot => spot.y >= -1.0) and shape.any(spot => spot.y <= window.height + 1.0)
+  }
+}
+
+test "a window gets just the squares that it meets" {
+  placements = Tile(:square_slide).placements(window_at(-10.0, 10.0, 20.0, 20.0))
+  expect placements.map(placement => (placement.column, placement.row)) == [(-1, 0), (0, 0)]
+  expect placements[0].transform.shift == Point { x: -120_000, y: 0 }
+  expect Tile(:square_slide).placements(window_at(0.0, 0.0, 0.0, 0.0)).size == 4
+}
+
+test "a window that makes no sense is refused" {
+  tile = Tile(:hexagon_slide)
+  wild = each(0.0 / 0.0, F64.infinity(), -F64.infinity(), 1e16, -1e16)
+  expect tile.placements(window_at(wild, 0.0, 1.0, 1.0)) fails :bad_window
+  expect tile.placements(window_at(0.0, 0.0, 1.0, wild)) fails :bad_window
+  expect tile.placements(window_at(0.0, 0.0, -1.0, 1.0)) fails :bad_window
+}
+
+test "a window that needs too many tiles is refused at once" {
+  tile = Tile(each(Scheme.all))
+  (width, height) = each((8e15, 8e15), (8e15, 0.0), (0.0, 8e15))
+  expect tile.placements(window_at(-4e15, -4e15, width, height)) fails :too_many_tiles(1_000_000)
+}
+
+test "max_tiles is exact" {
+  tile = Tile(each(Scheme.all))
+  window = each(window_at(5.0, 5.0, 4e5, 4e5), window_at(5.0, 5.0, 0.0, 9e6))
+  count = tile.placements(window).size
+  expect tile.placements(window, max_tiles: count).size == count
+  expect tile.placements(window, max_tiles: count - 1) fails :too_many_tiles(_)
+}
+
+test "the farthest window still gets its tiles" {
+  far = each(4.5e15, -4.5e15)
+  expect not Tile(each(Scheme.all)).placements(window_at(far, far, 1.0, 1.0)).is_empty()
+}
