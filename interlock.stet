@@ -3,6 +3,7 @@
 
 pub module
 
+import ./core/coloring
 import ./core/lattice
 import ./core/layout
 import ./core/outline
@@ -28,6 +29,9 @@ pub type Segment = outline.Segment
 
 pub type Window = placements.Window
 pub type Placement = placements.Placement
+pub type Address = coloring.Address
+pub type Color = coloring.Color
+pub type ColorCount = coloring.ColorCount
 pub type WindowError = placements.WindowError
 
 pub type Point = lattice.Point

@@ -1,6 +1,7 @@
-// What follows from a scheme: its starting corners, and which edges are partners. All of it is
-// worked out when the package is built.
+// What follows from a scheme: its starting corners, which edges are partners, and its coloring.
+// All of it is worked out when the package is built.
 
+import ./coloring { Address, Border, Coloring, find_coloring }
 import ./lattice { Grid, Point, Transform }
 import ./outline { following }
 import ./scheme { Scheme }
@@ -21,6 +22,7 @@ pub type Layout {
   pub readonly aspects: List<Transform>,
   pub readonly corners: List<Point>,
   pub readonly links: List<Link>,
+  pub readonly coloring: Coloring,
 }
 
 const layouts: List<Layout> = Scheme.all.map(work_out)
@@ -31,13 +33,16 @@ fn work_out(scheme: Scheme) -> Layout {
   (width, height) = (scheme.cell.0 * scale, scheme.cell.1 * scale)
   cell = Cell { width, height, aspects: scheme.symmetry.aspects(width, height) }
   corners = cell.with_pivots(scheme.shape.map(((x, y)) => Point { x: x * scale, y: y * scale }))
+  links = List.filled_by(corners.size, edge => cell.find_link(corners, edge))
   Layout {
     grid: scheme.grid,
     cell_width: width,
     cell_height: height,
     aspects: cell.aspects,
     corners,
-    links: List.filled_by(corners.size, edge => cell.find_link(corners, edge)),
+    links,
+    coloring: find_coloring(cell.aspects.size, cell.borders(links))
+      else panic("a scheme has no coloring"),
   }
 }
 
@@ -76,4 +81,28 @@ fn Cell.find_link(self, corners: [Point], edge: Size) -> Link {
   }
 
   panic("a scheme's shape has an edge with no partner")
+}
+
+// A link takes a tile to the neighbor that's across its partner edge.
+fn Cell.borders(self, links: [Link]) -> List<Border> {
+  var borders = List<Border>()
+  for aspect, transform in @aspects {
+    for link in links {
+      borders.push(Border { aspect, neighbor: @address_of(transform.after(link.transform)) })
+    }
+  }
+
+  borders
+}
+
+fn Cell.address_of(self, transform: Transform) -> Address {
+  for aspect, first in @aspects {
+    column = (transform.shift.x - first.shift.x) / @width
+    row = (transform.shift.y - first.shift.y) / @height
+    if first.slid(column * @width, row * @height) == transform {
+      return Address { aspect, column, row }
+    }
+  }
+
+  panic("a scheme's link leads out of its pattern")
 }

@@ -1,5 +1,6 @@
 // Finds the copies of a tile that cover a window.
 
+import ./coloring { Address, Color }
 import ./lattice { Grid, Point, Transform }
 import ./layout { Layout }
 import ./outline { Bounds }
@@ -7,10 +8,9 @@ import ./outline { Bounds }
 // A rectangle of the plane, from (x, y) to (x + width, y + height).
 pub data Window { x: F64, y: F64, width: F64, height: F64 }
 
-// One copy of the tile, which `transform` puts in its place. `column` and `row` say which repeat of
-// the pattern it's in, and `aspect` which of that repeat's tiles it is, so together they name it in
+// One copy of the tile, which `transform` puts in its place. It has the same address and color in
 // every window.
-pub data Placement { aspect: Size, column: Int, row: Int, transform: Transform }
+pub data Placement { address: Address, transform: Transform, color: Color }
 
 pub type WindowError = bad_window | too_many_tiles(Int)
 
@@ -71,16 +71,19 @@ pub fn covering(layout: Layout, outline: [Point], view: Bounds, max_tiles: Size)
         2 * layout.cell_width,
       )
       if end - first > max_tiles - placements.size { fail :too_many_tiles(max_tiles) }
-      for column in first..end { placements.push(placement_at(layout, aspect, column, row)) }
+      for column in first..end {
+        placements.push(placement_at(layout, Address { aspect, column, row }))
+      }
     }
   }
 
   placements
 }
 
-fn placement_at(layout: Layout, aspect: Size, column: Int, row: Int) -> Placement {
+fn placement_at(layout: Layout, address: Address) -> Placement {
+  Address { aspect, column, row } = address
   transform = layout.aspects[aspect].slid(column * layout.cell_width, row * layout.cell_height)
-  Placement { aspect, column, row, transform }
+  Placement { address, transform, color: layout.coloring.color(address) }
 }
 
 // The upright box around a transformed outline.

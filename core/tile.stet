@@ -1,6 +1,7 @@
 // A tile, and the edits that reshape it. Each edit works on a copy of the edges, which replaces
 // them only if its outline is sound.
 
+import ./coloring { ColorCount }
 import ./corners { with_corner_at }
 import ./lattice { Grid, Point }
 import ./layout { Link, layout_of }
@@ -55,6 +56,9 @@ pub fn Tile.new(scheme: Scheme) -> Tile {
 }
 
 pub fn Tile.grid(self) -> Grid { layout_of(@scheme).grid }
+
+// The fewest colors that keep the scheme's neighbors different. Placements number them from 0.
+pub fn Tile.color_count(self) -> ColorCount { layout_of(@scheme).coloring.count }
 
 // For each edge, its partner and the transform that lays it there.
 pub fn Tile.links(self) -> [Link] { layout_of(@scheme).links }

@@ -53,7 +53,8 @@ test "no placement is far from the window" {
 
 test "a window gets just the squares that it meets" {
   placements = Tile(:square_slide).placements(window_at(-10.0, 10.0, 20.0, 20.0))
-  expect placements.map(placement => (placement.column, placement.row)) == [(-1, 0), (0, 0)]
+  expect placements.map(placement => (placement.address.column, placement.address.row))
+    == [(-1, 0), (0, 0)]
   expect placements[0].transform.shift == Point { x: -120_000, y: 0 }
   expect Tile(:square_slide).placements(window_at(0.0, 0.0, 0.0, 0.0)).size == 4
 }
