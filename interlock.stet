@@ -7,6 +7,7 @@ import ./core/coloring
 import ./core/lattice
 import ./core/layout
 import ./core/outline
+import ./core/picking
 import ./core/placements
 import ./core/scheme
 import ./core/tile
@@ -16,7 +17,7 @@ pub type Scheme = scheme.Scheme
 pub type Symmetry = scheme.Symmetry
 
 pub type Tile = tile.Tile
-pub type PointId = tile.PointId
+pub type PointId = picking.PointId
 pub type Link = layout.Link
 
 pub type Zigzag = zigzag.Zigzag

@@ -3,9 +3,10 @@
 
 import ./coloring { ColorCount }
 import ./corners { with_corner_at }
-import ./lattice { Grid, Point }
+import ./lattice { Grid, Point, Position }
 import ./layout { Link, layout_of }
 import ./outline { Contact, find_contact, following, is_in_range, max_coordinate }
+import ./picking { PointId, nearest_point, nearest_segment }
 import ./placements { Placement, Window, WindowError, covering, view_of }
 import ./scheme { Scheme }
 import ./zigzag { Repeats, Zigzag }
@@ -15,9 +16,6 @@ import ./zigzag { Repeats, Zigzag }
 pub type Tile { pub readonly scheme: Scheme, pub readonly edges: List<List<Point>> }
 
 pub Tile is Equal
-
-// Names tile.edges[edge][index].
-pub data PointId { edge: Int, index: Int }
 
 // Why an edit was refused.
 pub type Refusal =
@@ -71,6 +69,16 @@ pub fn Tile.outline(self) -> List<Point> { outline_of(@edges) }
 pub fn Tile.placements(self, window: Window, max_tiles: Size = 1_000_000) -> List<Placement>
     fails WindowError {
   covering(layout_of(@scheme), @outline(), view_of(window, @grid()), max_tiles)
+}
+
+// The closest point within `radius` of a position, for move_point or remove_point.
+pub fn Tile.point_near(self, position: Position, radius: F64) -> PointId? {
+  nearest_point(@edges, @grid(), position, radius)
+}
+
+// The closest segment within `radius` of a position, as the id with which add_point splits it.
+pub fn Tile.segment_near(self, position: Position, radius: F64) -> PointId? {
+  nearest_segment(@edges, @grid(), position, radius)
 }
 
 // Replaces all of an edge's bends, and its partner's with their copies.
