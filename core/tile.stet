@@ -17,7 +17,7 @@ pub type Tile { pub readonly scheme: Scheme, pub readonly edges: List<List<Point
 
 pub Tile is Equal
 
-// Why an edit was refused.
+// Why an edit was refused, or saved edges were.
 pub type Refusal =
   | touches_itself(Contact)
   | is_pinned
@@ -26,6 +26,7 @@ pub type Refusal =
   | no_such_edge
   | no_such_point
   | too_many_points(Int)
+  | does_not_fit
 
 Refusal is Shown {
   fn text(self) -> Text {
@@ -36,6 +37,7 @@ Refusal is Shown {
       :out_of_range => "a coordinate would be beyond {max_coordinate.with_commas()} either way"
       :too_many_points(limit) =>
         "the outline would have more than {limit.with_commas()} points, which is max_points"
+      :does_not_fit => "the edges don't join up and match their partners as the scheme says"
       :no_such_edge => "the tile has no such edge"
       :no_such_point => "the edge has no such point"
     }
@@ -50,6 +52,20 @@ pub fn Tile.new(scheme: Scheme) -> Tile {
     path
   })
 
+  Tile.from_edges(scheme, edges) catch _ { panic("a scheme's starting shape is unsound") }
+}
+
+// Makes a tile again from its `scheme` and `edges`, which are all that has to be saved.
+pub fn Tile.from_edges(scheme: Scheme, take edges: List<List<Point>>) -> Tile fails Refusal {
+  links = layout_of(scheme).links
+  if edges.size != links.size or edges.any(path => path.size < 2) { fail :does_not_fit }
+  for edge, path in edges {
+    if not path.all(is_in_range) { fail :out_of_range }
+    if path[path.size - 1] != edges[following(edge, edges.size)][0] { fail :does_not_fit }
+    if edges[links[edge].partner] != carried(path, links[edge]) { fail :does_not_fit }
+  }
+
+  check_outline(edges)
   Tile { scheme, edges }
 }
 
