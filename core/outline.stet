@@ -87,6 +87,10 @@ pub fn find_contact(outline: [Point]) -> Contact? {
 // A stretch of an outline stays in a small box, which few other segments enter. So halving the
 // stretch and dropping the candidates outside its box takes about n log n steps in all.
 fn find_clash(segments: [Segment], start: Size, end: Size, candidates: [Size]) -> (Size, Size)? {
+  require start < end
+
+  claim terminates
+
   var bounds = segments[start].bounds()
   for index in start + 1..end { bounds = bounds.joined(segments[index].bounds()) }
   near = candidates.filter(late => late > start and bounds.meets(segments[late].bounds()))
@@ -100,5 +104,7 @@ fn find_clash(segments: [Segment], start: Size, end: Size, candidates: [Size]) -
   }
 
   middle = start + (end - start) / 2
+
+  // allow(deep-input): each call halves the stretch, so the depth is its logarithm.
   find_clash(segments, start, middle, near) else find_clash(segments, middle, end, near)
 }
