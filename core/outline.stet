@@ -1,5 +1,7 @@
 // Finds where a closed outline touches or crosses itself, in exact arithmetic.
 
+part simple
+
 import ./lattice { Point }
 
 // The largest coordinate for which the products below fit in an Int.
@@ -49,10 +51,6 @@ fn Segment.clears(self, other: Segment) -> Bool {
   (from > 0 and to > 0) or (from < 0 and to < 0)
 }
 
-fn Segment.touches(self, other: Segment) -> Bool {
-  @bounds().meets(other.bounds()) and not @clears(other) and not other.clears(self)
-}
-
 // Whether the next segment runs back along this one, or either has no length.
 fn Segment.is_retraced_by(self, next: Segment) -> Bool {
   onward = (@to.x - @from.x) * (next.to.x - @to.x) + (@to.y - @from.y) * (next.to.y - @to.y)
@@ -61,9 +59,13 @@ fn Segment.is_retraced_by(self, next: Segment) -> Bool {
 
 // Consecutive segments have to share their joint, and no others may share anything.
 fn clash(segments: [Segment], early: Size, late: Size) -> Bool {
+  proved require early < late < segments.size
+  claim result == clashes(segments, early, late)
+
+  if not segments[early].bounds().meets(segments[late].bounds()) { return false }
   if late == early + 1 { return segments[early].is_retraced_by(segments[late]) }
   if early == 0 and late == segments.size - 1 { return segments[late].is_retraced_by(segments[0]) }
-  segments[early].touches(segments[late])
+  not segments[early].clears(segments[late]) and not segments[late].clears(segments[early])
 }
 
 // Two segments of an outline that touch where they shouldn't.
@@ -72,13 +74,16 @@ pub data Contact { first: Segment, second: Segment }
 // The outline's last point is joined to its first.
 pub fn find_contact(outline: [Point]) -> Contact? {
   require outline.size >= 3, outline.all(is_in_range)
+  claim (result is none) == is_simple(outline)
 
   segments = List.filled_by(outline.size, index => {
     Segment { from: outline[index], to: outline[following(index, outline.size)] }
   })
 
-  (early, late) =
-    try find_clash(segments, 0, segments.size, List.filled_by(segments.size, index => index))
+  prove segments == segments_of(outline)
+  everything: List<Size> = List.filled_by(segments.size, index => index)
+  prove every late in 0..segments.size { everything[late] == late and everything.has(late) }
+  (early, late) = try find_clash(segments, 0, segments.size, everything)
   Contact { first: segments[early], second: segments[late] }
 }
 
@@ -87,12 +92,26 @@ pub fn find_contact(outline: [Point]) -> Contact? {
 // A stretch of an outline stays in a small box, which few other segments enter. So halving the
 // stretch and dropping the candidates outside its box takes about n log n steps in all.
 fn find_clash(segments: [Segment], start: Size, end: Size, candidates: [Size]) -> (Size, Size)? {
-  require start < end
-
+  proved require start < end <= segments.size, every late in candidates { late < segments.size }
+  decreases end - start
   claim terminates
+  claim if result is some((early, late)) {
+    early < late < segments.size and clashes(segments, early, late)
+  }
+
+  claim if result is none {
+    every early in start..end {
+      every late in candidates { not clashes(segments, early, late) }
+    }
+  }
 
   var bounds = segments[start].bounds()
-  for index in start + 1..end { bounds = bounds.joined(segments[index].bounds()) }
+  for index in start + 1..end {
+    invariant every done in start..index { holds(bounds, segments[done]) }
+
+    bounds = bounds.joined(segments[index].bounds())
+  }
+
   near = candidates.filter(late => late > start and bounds.meets(segments[late].bounds()))
 
   if end - start == 1 {
