@@ -1,12 +1,19 @@
 // A corner is an end of two edges, so it takes their partners' ends along, and those take others.
 
-import ./lattice { Point }
+import ./lattice { Point, flips, maps }
 import ./layout { Link }
 import ./outline { following }
 
 // Moves one corner and all that are linked to it. It's none if they can't agree, which is when the
 // links lead back to the corner by a turn about it.
 pub fn with_corner_at(corners: [Point], links: [Link], corner: Size, to: Point) -> List<Point>? {
+  proved require corner < corners.size == links.size
+  claim if result is some(moved) {
+    moved.size == corners.size
+      and moved[corner] == to
+      and every edge in 0..links.size { ends_match(moved, links, edge) }
+  }
+
   var moved = copy corners, at = corner, is_start = true
   moved[corner] = to
 
@@ -26,8 +33,15 @@ pub fn with_corner_at(corners: [Point], links: [Link], corner: Size, to: Point) 
 }
 
 // Whether each link lays its edge's ends on its partner's.
-pub fn corners_agree(corners: [Point], links: [Link]) -> Bool {
+fn corners_agree(corners: [Point], links: [Link]) -> Bool {
+  proved require corners.size == links.size
+  claim if result {
+    every edge in 0..links.size { ends_match(corners, links, edge) }
+  }
+
   for edge, link in links {
+    invariant every done in 0..edge { ends_match(corners, links, done) }
+
     start = link.transform.apply(corners[edge])
     end = link.transform.apply(corners[following(edge, corners.size)])
     (first, last) = if link.transform.is_flip() { (start, end) } else { (end, start) }
@@ -36,4 +50,20 @@ pub fn corners_agree(corners: [Point], links: [Link]) -> Bool {
   }
 
   true
+}
+
+pub spec fn ends_match(corners: [Point], links: [Link], edge: Int) -> Bool {
+  if not (0 <= edge < links.size == corners.size) or links[edge].partner >= links.size {
+    return false
+  }
+
+  Link { partner, transform } = links[edge]
+  (start, end) = (corners[edge], corners[if edge + 1 < corners.size { edge + 1 } else { 0 }])
+  (first, last) =
+    (corners[partner], corners[if partner + 1 < corners.size { partner + 1 } else { 0 }])
+  if flips(transform) {
+    maps(transform, start, first) and maps(transform, end, last)
+  } else {
+    maps(transform, start, last) and maps(transform, end, first)
+  }
 }

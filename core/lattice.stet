@@ -13,11 +13,38 @@ pub data Transform { xx: Int, xy: Int, yx: Int, yy: Int, shift: Point = Point { 
 pub const identity = Transform { xx: 1, xy: 0, yx: 0, yy: 1 }
 
 pub fn Transform.apply(self, point: Point) -> Point {
+  claim maps(self, point, result)
+
   Point { x: @xx * point.x + @xy * point.y + @shift.x, y: @yx * point.x + @yy * point.y + @shift.y }
+}
+
+pub spec fn maps(transform: Transform, from: Point, to: Point) -> Bool {
+  to.x == transform.xx * from.x + transform.xy * from.y + transform.shift.x
+    and to.y == transform.yx * from.x + transform.yy * from.y + transform.shift.y
+}
+
+// Whether `both` is `first` followed by `second`.
+pub spec fn composes(second: Transform, first: Transform, both: Transform) -> Bool {
+  both.xx == second.xx * first.xx + second.xy * first.yx
+    and both.xy == second.xx * first.xy + second.xy * first.yy
+    and both.yx == second.yx * first.xx + second.yy * first.yx
+    and both.yy == second.yx * first.xy + second.yy * first.yy
+    and maps(second, first.shift, both.shift)
+}
+
+pub spec fn flips(transform: Transform) -> Bool {
+  transform.xx * transform.yy < transform.xy * transform.yx
+}
+
+pub proof fn maps_back(there: Transform, back: Transform, from: Point, to: Point) {
+  require composes(back, there, identity), maps(there, from, to)
+  claim maps(back, to, from)
 }
 
 // The transform that applies `first`, and then this one.
 pub fn Transform.after(self, first: Transform) -> Transform {
+  claim composes(self, first, result)
+
   Transform {
     xx: @xx * first.xx + @xy * first.yx,
     xy: @xx * first.xy + @xy * first.yy,
@@ -35,7 +62,11 @@ pub fn Transform.slid(self, x: Int, y: Int) -> Transform {
 fn Transform.determinant(self) -> Int { @xx * @yy - @xy * @yx }
 
 // Whether the transform makes a mirror image.
-pub fn Transform.is_flip(self) -> Bool { @determinant() < 0 }
+pub fn Transform.is_flip(self) -> Bool {
+  claim result == flips(self)
+
+  @determinant() < 0
+}
 
 // The transform that undoes this one, which has to keep areas as they are.
 pub fn Transform.inverse(self) -> Transform {

@@ -2,7 +2,7 @@
 // All of it is worked out when the package is built.
 
 import ./coloring { Address, Border, Coloring, find_coloring }
-import ./lattice { Grid, Point, Transform }
+import ./lattice { Grid, Point, Transform, composes, flips, identity }
 import ./outline { following }
 import ./scheme { Scheme }
 
@@ -24,6 +24,17 @@ pub type Layout {
   pub readonly links: List<Link>,
   pub readonly coloring: Coloring,
 }
+  claim @links.size >= 3 and every edge in 0..@links.size { is_paired(@links, edge) }
+
+// Whether an edge and another one name each other as partners, by links that undo each other.
+pub spec fn is_paired(links: [Link], edge: Int) -> Bool {
+  if not (0 <= edge < links.size) or links[edge].partner >= links.size { return false }
+  (there, back) = (links[edge], links[links[edge].partner])
+  there.partner != edge
+    and back.partner == edge
+    and flips(there.transform) == flips(back.transform)
+    and composes(back.transform, there.transform, identity)
+}
 
 const layouts: List<Layout> = Scheme.all.map(work_out)
 
@@ -34,6 +45,7 @@ fn work_out(scheme: Scheme) -> Layout {
   cell = Cell { width, height, aspects: scheme.symmetry.aspects(width, height) }
   corners = cell.with_pivots(scheme.shape.map(((x, y)) => Point { x: x * scale, y: y * scale }))
   links = List.filled_by(corners.size, edge => cell.find_link(corners, edge))
+  check_pairs(links)
   Layout {
     grid: scheme.grid,
     cell_width: width,
@@ -43,6 +55,21 @@ fn work_out(scheme: Scheme) -> Layout {
     links,
     coloring: find_coloring(cell.aspects.size, cell.borders(links))
       else panic("a scheme has no coloring"),
+  }
+}
+
+fn check_pairs(links: [Link]) {
+  claim links.size >= 3 and every edge in 0..links.size { is_paired(links, edge) }
+
+  if links.size < 3 { panic("a scheme has too few edges") }
+  for edge, there in links {
+    invariant every done in 0..edge { is_paired(links, done) }
+
+    back = links[there.partner]
+    is_mutual = there.partner != edge and back.partner == edge
+    is_undone = back.transform.after(there.transform) == identity
+      and there.transform.is_flip() == back.transform.is_flip()
+    if not (is_mutual and is_undone) { panic("a scheme's edges aren't in pairs") }
   }
 }
 

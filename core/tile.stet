@@ -1,11 +1,13 @@
 // A tile, and the edits that reshape it. Each edit works on a copy of the edges, which replaces
 // them only if its outline is sound.
 
+part tile_rules
+
 import ./coloring { ColorCount }
-import ./corners { with_corner_at }
-import ./lattice { Grid, Point, Position }
-import ./layout { Link, layout_of }
-import ./outline { Contact, find_contact, following, is_in_range, max_coordinate }
+import ./corners { ends_match, with_corner_at }
+import ./lattice { Grid, Point, Position, flips, maps, maps_back }
+import ./layout { Link, is_paired, layout_of }
+import ./outline { Contact, find_contact, following, is_in_range, is_simple, max_coordinate }
 import ./picking { PointId, nearest_point, nearest_segment }
 import ./placements { Placement, Window, WindowError, covering, view_of }
 import ./scheme { Scheme }
@@ -14,6 +16,9 @@ import ./zigzag { Repeats, Zigzag }
 // The edges run counterclockwise. Each lists its points from one corner to the next, with both
 // corners. The points between those are its bends.
 pub type Tile { pub readonly scheme: Scheme, pub readonly edges: List<List<Point>> }
+  claim is_closed(@edges)
+  claim partners_match(@edges, layout_of(@scheme).links)
+  claim is_simple(joined(@edges))
 
 pub Tile is Equal
 
@@ -60,6 +65,10 @@ pub fn Tile.from_edges(scheme: Scheme, take edges: List<List<Point>>) -> Tile fa
   links = layout_of(scheme).links
   if edges.size != links.size or edges.any(path => path.size < 2) { fail :does_not_fit }
   for edge, path in edges {
+    invariant every done in 0..edge {
+      leads_on(edges, done) and matches_partner(edges, links, done)
+    }
+
     if not path.all(is_in_range) { fail :out_of_range }
     if path[path.size - 1] != edges[following(edge, edges.size)][0] { fail :does_not_fit }
     if edges[links[edge].partner] != carried(path, links[edge]) { fail :does_not_fit }
@@ -78,7 +87,11 @@ pub fn Tile.color_count(self) -> ColorCount { layout_of(@scheme).coloring.count 
 pub fn Tile.links(self) -> [Link] { layout_of(@scheme).links }
 
 // Every point once, counterclockwise from the first corner.
-pub fn Tile.outline(self) -> List<Point> { outline_of(@edges) }
+pub fn Tile.outline(self) -> List<Point> {
+  claim result == joined(@edges)
+
+  outline_of(@edges)
+}
 
 // The copies that cover a window: each one whose bounding box meets it, so a few may be just out of
 // sight. It fails if there are more than `max_tiles`.
@@ -99,6 +112,9 @@ pub fn Tile.segment_near(self, position: Position, radius: F64) -> PointId? {
 
 // Replaces all of an edge's bends, and its partner's with their copies.
 pub fn Tile.set_bends(edit self, edge: Int, bends: [Point]) fails Refusal {
+  claim if fails { identical(self, old self) }
+  claim if succeeds { has_new_bends(old self, self, edge, bends) }
+
   before = @path(edge)
   if not bends.all(is_in_range) { fail :out_of_range }
   path = [before[0]] + bends + [before[before.size - 1]]
@@ -107,12 +123,19 @@ pub fn Tile.set_bends(edit self, edge: Int, bends: [Point]) fails Refusal {
   var edges = copy @edges
   edges[link.partner] = carried(path, link)
   edges[edge] = path
+  proof new_bends_fit(@edges, edges, @links(), edge)
   check_outline(edges)
   @edges = edges
 }
 
 // Adds a point just before the one that `id` names, so that `id` then names the new point.
 pub fn Tile.add_point(edit self, id: PointId, point: Point) fails Refusal {
+  claim if fails { identical(self, old self) }
+  claim if succeeds {
+    before = (old @edges)[id.edge]
+    @edges[id.edge] == before[..id.index] + [point] + before[id.index..]
+  }
+
   path = @path_with(id)
   if id.index == 0 { fail :is_corner }
   @set_bends(id.edge, path[1..id.index] + [point] + path[id.index..path.size - 1])
@@ -121,22 +144,37 @@ pub fn Tile.add_point(edit self, id: PointId, point: Point) fails Refusal {
 // Drags a bend or a corner, along with its copies. Only where it ends up matters, so it may jump
 // over other parts of the outline.
 pub fn Tile.move_point(edit self, id: PointId, to: Point) fails Refusal {
+  claim if fails { identical(self, old self) }
+  claim if succeeds { @edges[id.edge][id.index] == to }
+
   path = @path_with(id)
   if @corner_at(id) is some(corner) { return @move_corner(corner, to) }
   @set_bends(id.edge, path[1..id.index] + [to] + path[id.index + 1..path.size - 1])
 }
 
 fn Tile.move_corner(edit self, corner: Size, to: Point) fails Refusal {
+  proved require corner < @edges.size
+  claim if fails { identical(self, old self) }
+  claim if succeeds { @edges.size == old @edges.size and @edges[corner][0] == to }
+  claim if succeeds {
+    every edge in 0..@edges.size { @edges[edge].size == (old @edges)[edge].size }
+  }
+
   if not is_in_range(to) { fail :out_of_range }
   corners = with_corner_at(@corners(), @links(), corner, to) else fail :is_pinned
 
   var edges = copy @edges
   for edge in 0..edges.size {
+    invariant edges.size == @edges.size
+      and every rest in edge..edges.size { edges[rest] == @edges[rest] }
+    invariant every done in 0..edge { has_new_ends(@edges, edges, corners, done) }
+
     last = edges[edge].size - 1
     edges[edge][0] = corners[edge]
     edges[edge][last] = corners[following(edge, edges.size)]
   }
 
+  proof new_corners_fit(@edges, edges, @links(), corners)
   check_outline(edges)
   @edges = edges
 }
@@ -150,6 +188,9 @@ pub fn Tile.is_pinned(self, id: PointId) -> Bool fails Refusal {
 
 // Removes a bend, and joins the points on either side of it.
 pub fn Tile.remove_point(edit self, id: PointId) fails Refusal {
+  claim if fails { identical(self, old self) }
+  claim if succeeds { @edges[id.edge] == (old @edges)[id.edge].without(id.index) }
+
   path = @path_with(id)
   if @corner_at(id) is not none { fail :is_corner }
   @set_bends(id.edge, path[1..id.index] + path[id.index + 1..path.size - 1])
@@ -166,6 +207,8 @@ pub fn Tile.zigzag(
   rounds: Size = 1,
   max_points: Size = 1_000_000,
 ) fails Refusal {
+  claim if fails { identical(self, old self) }
+
   path = @path(edge)
   growth = rule.growth(repeats, rounds) else fail :too_many_points(max_points)
 
@@ -198,17 +241,24 @@ fn Tile.corner_at(self, id: PointId) -> Size? {
 
 // An edge's points as its partner has them.
 fn carried(path: [Point], link: Link) -> List<Point> {
+  claim is_copy(path, link, result)
+
   copies = path.map(point => link.transform.apply(point))
   if link.transform.is_flip() { copies } else { copies.reversed() }
 }
 
 fn outline_of(edges: [List<Point>]) -> List<Point> {
+  claim result == joined(edges)
+
   var points = List<Point>()
   for path in edges { points.extend(path[..path.size - 1]) }
   points
 }
 
 fn check_outline(edges: [List<Point>]) fails Refusal {
+  claim if succeeds { is_simple(joined(edges)) }
+  claim if fails :touches_itself(_) { not is_simple(joined(edges)) }
+
   points = outline_of(edges)
   if not points.all(is_in_range) { fail :out_of_range }
   if find_contact(points) is some(contact) { fail :touches_itself(contact) }

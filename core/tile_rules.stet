@@ -1,0 +1,139 @@
+// The terms that a tile's claims are stated in, and the proofs that its edits keep them.
+
+part of tile
+
+// Each edge ends where the next one starts.
+pub spec fn is_closed(edges: [List<Point>]) -> Bool {
+  (every path in edges { path.size >= 2 }) and every edge in 0..edges.size { leads_on(edges, edge) }
+}
+
+spec fn next_edge(edge: Int, count: Int) -> Int {
+  if edge + 1 < count { edge + 1 } else { 0 }
+}
+
+spec fn leads_on(edges: [List<Point>], edge: Int) -> Bool {
+  if not (0 <= edge < edges.size) { return false }
+  (path, next) = (edges[edge], edges[next_edge(edge, edges.size)])
+  path.size > 0 and next.size > 0 and path[path.size - 1] == next[0]
+}
+
+// Each edge's link lays it on its partner, point for point.
+pub spec fn partners_match(edges: [List<Point>], links: [Link]) -> Bool {
+  edges.size == links.size and every edge in 0..edges.size { matches_partner(edges, links, edge) }
+}
+
+spec fn matches_partner(edges: [List<Point>], links: [Link], edge: Int) -> Bool {
+  0 <= edge < edges.size == links.size
+    and links[edge].partner < edges.size
+    and is_copy(edges[edge], links[edge], edges[links[edge].partner])
+}
+
+spec fn is_copy(path: [Point], link: Link, other: [Point]) -> Bool {
+  other.size == path.size and every index in 0..path.size {
+    maps(
+      link.transform,
+      path[index],
+      other[if flips(link.transform) { index } else { path.size - 1 - index }],
+    )
+  }
+}
+
+// The outline that some edges make.
+pub spec fn joined(edges: [List<Point>]) -> [Point] {
+  edges.flat_map(path => path[..max(path.size - 1, 0)])
+}
+
+// The edge has these bends between its old corners, and nothing else changed but its partner.
+pub spec fn has_new_bends(before: Tile, after: Tile, edge: Int, bends: [Point]) -> Bool {
+  if not (0 <= edge < before.edges.size == after.edges.size) or after.scheme != before.scheme {
+    return false
+  }
+
+  path = before.edges[edge]
+  after.edges[edge] == [path[0]] + bends + [path[path.size - 1]]
+    and every other in 0..after.edges.size {
+      other == edge
+        or other == layout_of(before.scheme).links[edge].partner
+        or after.edges[other] == before.edges[other]
+    }
+}
+
+// The edge has its old bends between new corners.
+spec fn has_new_ends(
+  before: [List<Point>],
+  after: [List<Point>],
+  corners: [Point],
+  edge: Int,
+) -> Bool {
+  if not (0 <= edge < before.size and before.size == after.size == corners.size) { return false }
+  (was, path) = (before[edge], after[edge])
+  path.size == was.size >= 2
+    and path[0] == corners[edge]
+    and path[path.size - 1] == corners[next_edge(edge, corners.size)]
+    and every index in 1..path.size - 1 { path[index] == was[index] }
+}
+
+spec fn has_same_ends(a: [Point], b: [Point]) -> Bool {
+  a.size >= 2 and b.size >= 2 and a[0] == b[0] and a[a.size - 1] == b[b.size - 1]
+}
+
+proof fn copies_back(path: [Point], other: [Point], links: [Link], edge: Int) {
+  require is_paired(links, edge), is_copy(path, links[edge], other)
+  claim is_copy(other, links[links[edge].partner], path)
+
+  (there, back) = (links[edge].transform, links[links[edge].partner].transform)
+  prove every index in 0..path.size {
+    maps(back, other[index], path[if flips(back) { index } else { path.size - 1 - index }])
+  } by {
+    maps_back(
+      there,
+      back,
+      path[if flips(back) { index } else { path.size - 1 - index }],
+      other[index],
+    )
+  }
+}
+
+proof fn new_bends_fit(before: [List<Point>], after: [List<Point>], links: [Link], edge: Int) {
+  require is_closed(before), partners_match(before, links), 0 <= edge < before.size == after.size
+  require every any_edge in 0..links.size { is_paired(links, any_edge) }
+  require has_same_ends(before[edge], after[edge]), matches_partner(after, links, edge)
+  require every other in 0..after.size {
+    other == edge or other == links[edge].partner or after[other] == before[other]
+  }
+
+  claim is_closed(after) and partners_match(after, links)
+
+  partner = links[edge].partner
+  copies_back(after[edge], after[partner], links, edge)
+  prove matches_partner(before, links, edge)
+  prove has_same_ends(before[partner], after[partner])
+  prove every other in 0..after.size { has_same_ends(before[other], after[other]) }
+  prove every other in 0..after.size { leads_on(after, other) } by { prove leads_on(before, other) }
+  prove every other in 0..after.size { matches_partner(after, links, other) } by {
+    prove is_paired(links, other) and matches_partner(before, links, other)
+  }
+}
+
+proof fn new_corners_fit(
+  before: [List<Point>],
+  after: [List<Point>],
+  links: [Link],
+  corners: [Point],
+) {
+  require partners_match(before, links), after.size == before.size
+  require every edge in 0..after.size { has_new_ends(before, after, corners, edge) }
+  require every edge in 0..links.size { ends_match(corners, links, edge) }
+  claim is_closed(after) and partners_match(after, links)
+
+  prove every edge in 0..after.size { leads_on(after, edge) and after[edge].size >= 2 } by {
+    prove has_new_ends(before, after, corners, edge)
+    prove has_new_ends(before, after, corners, next_edge(edge, after.size))
+  }
+
+  prove every edge in 0..after.size { matches_partner(after, links, edge) } by {
+    prove matches_partner(before, links, edge) and ends_match(corners, links, edge)
+    prove has_new_ends(before, after, corners, edge)
+    prove has_new_ends(before, after, corners, links[edge].partner)
+  }
+}
