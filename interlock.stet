@@ -3,6 +3,7 @@
 
 pub module
 
+import ./core/cell
 import ./core/coloring
 import ./core/lattice
 import ./core/layout
@@ -30,7 +31,7 @@ pub type Segment = outline.Segment
 
 pub type Window = placements.Window
 pub type Placement = placements.Placement
-pub type Address = coloring.Address
+pub type Address = cell.Address
 pub type Color = coloring.Color
 pub type ColorCount = coloring.ColorCount
 pub type WindowError = placements.WindowError

@@ -1,17 +1,14 @@
 // Colorings that repeat with the pattern, and the search for one that keeps neighbors different.
 
-// Names a tile of the pattern, by its repeat and which of that repeat's tiles it is.
-pub data Address { aspect: Size, column: Int, row: Int }
-
-// A tile in the first repeat, by its aspect, and a tile that shares an edge with it.
-pub data Border { aspect: Size, neighbor: Address }
+import ./cell { Address, Cell, is_at }
+import ./lattice { Transform, composes, turns_compose }
 
 pub type ColorCount = Int where 2 <= it <= 3
 pub type Color = Int where 0 <= it < 3
 
 // The first repeat's tiles have `first_colors`. Each step to the next column or row adds the same
 // amount to every color. So two tiles that differ still do when both slide by whole repeats, and
-// checking one repeat's borders checks the whole plane's.
+// checking one repeat's neighbors checks the whole plane's.
 pub data Coloring {
   count: ColorCount,
   first_colors: List<Color>,
@@ -20,21 +17,21 @@ pub data Coloring {
 }
 
 pub fn Coloring.color(self, address: Address) -> Color {
+  claim result == color_at(self, address.aspect, address.column, address.row)
+
   (@first_colors[address.aspect] + address.column * @per_column + address.row * @per_row).floor_mod(
     @count
   )
 }
 
-fn Coloring.separates(self, border: Border) -> Bool {
-  @color(Address { aspect: border.aspect, column: 0, row: 0 }) != @color(border.neighbor)
-}
+// Tries every coloring, with two colors before three. Each of `moves` takes a tile to a neighbor.
+pub fn find_coloring(cell: Cell, moves: [Transform]) -> Coloring? {
+  claim if result is some(coloring) { keeps_apart(coloring, cell, moves) }
 
-// Tries every coloring, with two colors before three.
-pub fn find_coloring(aspect_count: Size, borders: [Border]) -> Coloring? {
+  places = cell.aspects.size + 2
   for count in 2..=3 {
-    for code in 0..count.pow(aspect_count + 2) {
-      digits: List<Color> =
-        List.filled_by(aspect_count + 2, place => code / count.pow(place) % count)
+    for code in 0..count.pow(places) {
+      digits: List<Color> = List.filled_by(places, place => code / count.pow(place) % count)
       coloring = Coloring {
         count,
         first_colors: digits[2..],
@@ -42,9 +39,104 @@ pub fn find_coloring(aspect_count: Size, borders: [Border]) -> Coloring? {
         per_row: digits[1],
       }
 
-      if borders.all(border => coloring.separates(border)) { return coloring }
+      if coloring.suits(cell, moves) { return coloring }
     }
   }
 
   none
+}
+
+fn Coloring.suits(self, cell: Cell, moves: [Transform]) -> Bool {
+  claim if result { keeps_apart(self, cell, moves) }
+
+  for aspect in 0..cell.aspects.size {
+    for move in moves {
+      for other in 0..cell.aspects.size {
+        if not @separates(cell, aspect, move, other) { return false }
+      }
+    }
+  }
+
+  true
+}
+
+// If a move takes one of the first repeat's tiles to a tile of the aspect `other`, their colors
+// have to differ.
+fn Coloring.separates(self, cell: Cell, aspect: Size, move: Transform, other: Size) -> Bool {
+  claim result == differs_across(self, cell, aspect, move, other)
+
+  (across, first) = (cell.aspects[aspect].after(move), cell.aspects[other])
+  if across != (Transform { ..first, shift: across.shift }) { return true }
+  column = (across.shift.x - first.shift.x).floor_div(cell.width)
+  row = (across.shift.y - first.shift.y).floor_div(cell.height)
+  @color(Address { aspect, column: 0, row: 0 }) != @color(Address { aspect: other, column, row })
+}
+
+pub spec fn color_at(coloring: Coloring, aspect: Int, column: Int, row: Int) -> Int {
+  first = coloring.first_colors.get(aspect) else 0
+  (first + column * coloring.per_column + row * coloring.per_row).floor_mod(coloring.count)
+}
+
+pub spec fn keeps_apart(coloring: Coloring, cell: Cell, moves: [Transform]) -> Bool {
+  every aspect in 0..cell.aspects.size {
+    every move in moves {
+      every other in 0..cell.aspects.size { differs_across(coloring, cell, aspect, move, other) }
+    }
+  }
+}
+
+spec fn differs_across(
+  coloring: Coloring,
+  cell: Cell,
+  aspect: Int,
+  move: Transform,
+  other: Int,
+) -> Bool {
+  own = cell.aspects.get(aspect) else return false
+  first = cell.aspects.get(other) else return false
+  x = own.xx * move.shift.x + own.xy * move.shift.y + own.shift.x - first.shift.x
+  y = own.yx * move.shift.x + own.yy * move.shift.y + own.shift.y - first.shift.y
+  not turns_compose(own, move, first)
+    or color_at(coloring, aspect, 0, 0)
+      != color_at(coloring, other, x.floor_div(cell.width), y.floor_div(cell.height))
+}
+
+// What holds of the first repeat holds of any two neighbors in the plane.
+pub proof fn neighbors_differ(
+  coloring: Coloring,
+  cell: Cell,
+  moves: [Transform],
+  move: Transform,
+  a: Address,
+  at_a: Transform,
+  b: Address,
+  at_b: Transform,
+) {
+  require keeps_apart(coloring, cell, moves), moves.has(move)
+  require is_at(cell, a, at_a), is_at(cell, b, at_b), composes(at_a, move, at_b)
+  claim color_at(coloring, a.aspect, a.column, a.row)
+    != color_at(coloring, b.aspect, b.column, b.row)
+
+  (right, up) = (b.column - a.column, b.row - a.row)
+  prove differs_across(coloring, cell, a.aspect, move, b.aspect)
+  prove (right * cell.width).floor_div(cell.width) == right
+  prove (up * cell.height).floor_div(cell.height) == up
+  prove color_at(coloring, a.aspect, 0, 0) != color_at(coloring, b.aspect, right, up)
+  slides_keep_differences(coloring, a.aspect, b.aspect, right, up, a.column, a.row)
+}
+
+proof fn slides_keep_differences(
+  coloring: Coloring,
+  aspect: Int,
+  other: Int,
+  right: Int,
+  up: Int,
+  column: Int,
+  row: Int,
+) {
+  require color_at(coloring, aspect, 0, 0) != color_at(coloring, other, right, up)
+  claim color_at(coloring, aspect, column, row)
+      != color_at(coloring, other, column + right, row + up) by {
+    cases coloring.count
+  }
 }

@@ -25,11 +25,15 @@ pub spec fn maps(transform: Transform, from: Point, to: Point) -> Bool {
 
 // Whether `both` is `first` followed by `second`.
 pub spec fn composes(second: Transform, first: Transform, both: Transform) -> Bool {
+  turns_compose(second, first, both) and maps(second, first.shift, both.shift)
+}
+
+// The same, apart from where it slides to.
+pub spec fn turns_compose(second: Transform, first: Transform, both: Transform) -> Bool {
   both.xx == second.xx * first.xx + second.xy * first.yx
     and both.xy == second.xx * first.xy + second.xy * first.yy
     and both.yx == second.yx * first.xx + second.yy * first.yx
     and both.yy == second.yx * first.xy + second.yy * first.yy
-    and maps(second, first.shift, both.shift)
 }
 
 pub spec fn flips(transform: Transform) -> Bool {

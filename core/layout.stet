@@ -1,7 +1,8 @@
 // What follows from a scheme: its starting corners, which edges are partners, and its coloring.
 // All of it is worked out when the package is built.
 
-import ./coloring { Address, Border, Coloring, find_coloring }
+import ./cell { Cell }
+import ./coloring { Coloring, find_coloring, keeps_apart }
 import ./lattice { Grid, Point, Transform, composes, flips, identity }
 import ./outline { following }
 import ./scheme { Scheme }
@@ -17,14 +18,13 @@ pub data Link { partner: Size, transform: Transform }
 // Edge i runs from corner i to the next corner, and links[i] is its link.
 pub type Layout {
   pub readonly grid: Grid,
-  pub readonly cell_width: Int,
-  pub readonly cell_height: Int,
-  pub readonly aspects: List<Transform>,
+  pub readonly cell: Cell,
   pub readonly corners: List<Point>,
   pub readonly links: List<Link>,
   pub readonly coloring: Coloring,
 }
   claim @links.size >= 3 and every edge in 0..@links.size { is_paired(@links, edge) }
+  claim keeps_apart(@coloring, @cell, @links.map(link => link.transform))
 
 // Whether an edge and another one name each other as partners, by links that undo each other.
 pub spec fn is_paired(links: [Link], edge: Int) -> Bool {
@@ -43,19 +43,12 @@ pub fn layout_of(scheme: Scheme) -> read Layout { layouts[Int(scheme)] }
 fn work_out(scheme: Scheme) -> Layout {
   (width, height) = (scheme.cell.0 * scale, scheme.cell.1 * scale)
   cell = Cell { width, height, aspects: scheme.symmetry.aspects(width, height) }
-  corners = cell.with_pivots(scheme.shape.map(((x, y)) => Point { x: x * scale, y: y * scale }))
-  links = List.filled_by(corners.size, edge => cell.find_link(corners, edge))
+  corners = with_pivots(cell, scheme.shape.map(((x, y)) => Point { x: x * scale, y: y * scale }))
+  links = List.filled_by(corners.size, edge => find_link(cell, corners, edge))
   check_pairs(links)
-  Layout {
-    grid: scheme.grid,
-    cell_width: width,
-    cell_height: height,
-    aspects: cell.aspects,
-    corners,
-    links,
-    coloring: find_coloring(cell.aspects.size, cell.borders(links))
-      else panic("a scheme has no coloring"),
-  }
+  coloring =
+    find_coloring(cell, links.map(link => link.transform)) else panic("a scheme has no coloring")
+  Layout { grid: scheme.grid, cell, corners, links, coloring }
 }
 
 fn check_pairs(links: [Link]) {
@@ -73,16 +66,13 @@ fn check_pairs(links: [Link]) {
   }
 }
 
-// One repeat of the pattern.
-type Cell { width: Int, height: Int, aspects: List<Transform> }
-
 // Adds a corner in the middle of each side that turns onto itself. Its halves are then partners
 // like any others, so no edge is its own partner.
-fn Cell.with_pivots(self, shape: [Point]) -> List<Point> {
+fn with_pivots(cell: Cell, shape: [Point]) -> List<Point> {
   var corners = List<Point>()
   for side, start in shape {
     corners.push(start)
-    if @find_link(shape, side).partner == side {
+    if find_link(cell, shape, side).partner == side {
       end = shape[following(side, shape.size)]
       corners.push(Point { x: (start.x + end.x) / 2, y: (start.y + end.y) / 2 })
     }
@@ -92,44 +82,20 @@ fn Cell.with_pivots(self, shape: [Point]) -> List<Point> {
 }
 
 // Finds the move of the pattern that lays an edge on one of the same tile's, from the outside.
-fn Cell.find_link(self, corners: [Point], edge: Size) -> Link {
+fn find_link(cell: Cell, corners: [Point], edge: Size) -> Link {
   (start, end) = (corners[edge], corners[following(edge, corners.size)])
   for partner in 0..corners.size {
     (first, last) = (corners[partner], corners[following(partner, corners.size)])
-    for aspect in @aspects {
+    for aspect in cell.aspects {
       (new_start, new_end) = if aspect.is_flip() { (first, last) } else { (last, first) }
       turned = aspect.apply(start)
       (x, y) = (new_start.x - turned.x, new_start.y - turned.y)
       transform = aspect.slid(x, y)
-      if x % @width == 0 and y % @height == 0 and transform.apply(end) == new_end {
+      if x % cell.width == 0 and y % cell.height == 0 and transform.apply(end) == new_end {
         return Link { partner, transform }
       }
     }
   }
 
   panic("a scheme's shape has an edge with no partner")
-}
-
-// A link takes a tile to the neighbor that's across its partner edge.
-fn Cell.borders(self, links: [Link]) -> List<Border> {
-  var borders = List<Border>()
-  for aspect, transform in @aspects {
-    for link in links {
-      borders.push(Border { aspect, neighbor: @address_of(transform.after(link.transform)) })
-    }
-  }
-
-  borders
-}
-
-fn Cell.address_of(self, transform: Transform) -> Address {
-  for aspect, first in @aspects {
-    column = (transform.shift.x - first.shift.x) / @width
-    row = (transform.shift.y - first.shift.y) / @height
-    if first.slid(column * @width, row * @height) == transform {
-      return Address { aspect, column, row }
-    }
-  }
-
-  panic("a scheme's link leads out of its pattern")
 }

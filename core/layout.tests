@@ -42,7 +42,7 @@ test "edges come in pairs, whose links undo each other" {
 
 test "no move of a pattern stretches or shears the plane" {
   layout = layout_of(each(Scheme.all))
-  for transform in layout.aspects + layout.links.map(link => link.transform) {
+  for transform in layout.cell.aspects + layout.links.map(link => link.transform) {
     [a, b, c, d, _, _] = layout.grid.matrix(transform)
     for error in [a * a + b * b - 1.0, c * c + d * d - 1.0, a * c + b * d] {
       expect error.abs() < 1e-12
@@ -58,5 +58,5 @@ test "a cell's tiles have just its area, and run counterclockwise" {
     twice_area += from.x * to.y - to.x * from.y
   }
 
-  expect twice_area * layout.aspects.size == 2 * layout.cell_width * layout.cell_height
+  expect twice_area * layout.cell.aspects.size == 2 * layout.cell.width * layout.cell.height
 }

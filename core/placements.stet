@@ -1,8 +1,9 @@
 // Finds the copies of a tile that cover a window.
 
-import ./coloring { Address, Color }
-import ./lattice { Grid, Point, Transform }
-import ./layout { Layout }
+import ./cell { Address, is_at }
+import ./coloring { Color, color_at, neighbors_differ }
+import ./lattice { Grid, Point, Transform, composes }
+import ./layout { Layout, Link }
 import ./outline { Bounds }
 
 // A rectangle of the plane, from (x, y) to (x + width, y + height).
@@ -52,23 +53,27 @@ fn whole(number: F64) -> Int { number.to_int() else panic("the window's range wa
 // Every copy of the outline whose own upright box meets the view.
 pub fn covering(layout: Layout, outline: [Point], view: Bounds, max_tiles: Size) -> List<Placement>
     fails WindowError {
+  claim if succeeds {
+    every placement in result { is_genuine(layout, placement) }
+  }
+
   // Even a line meets a new tile in every second row. This saves a long walk through the rows of a
   // thin window, which may have no tiles of some aspect to count.
-  if (view.top - view.bottom) / layout.cell_height / 2 > max_tiles {
+  if (view.top - view.bottom) / layout.cell.height / 2 > max_tiles {
     fail :too_many_tiles(max_tiles)
   }
 
   var placements = List<Placement>()
-  for aspect in 0..layout.aspects.size {
-    reach = upright_reach(layout.grid, layout.aspects[aspect], outline)
+  for aspect in 0..layout.cell.aspects.size {
+    reach = upright_reach(layout.grid, layout.cell.aspects[aspect], outline)
     (first_row, end_row) =
-      steps_between(view.bottom - reach.top, view.top - reach.bottom, layout.cell_height)
+      steps_between(view.bottom - reach.top, view.top - reach.bottom, layout.cell.height)
     for row in first_row..end_row {
-      lean = layout.grid.lean * (row * layout.cell_height)
+      lean = layout.grid.lean * (row * layout.cell.height)
       (first, end) = steps_between(
         view.left - reach.right - lean,
         view.right - reach.left - lean,
-        2 * layout.cell_width,
+        2 * layout.cell.width,
       )
       if end - first > max_tiles - placements.size { fail :too_many_tiles(max_tiles) }
       for column in first..end {
@@ -81,8 +86,9 @@ pub fn covering(layout: Layout, outline: [Point], view: Bounds, max_tiles: Size)
 }
 
 fn placement_at(layout: Layout, address: Address) -> Placement {
-  Address { aspect, column, row } = address
-  transform = layout.aspects[aspect].slid(column * layout.cell_width, row * layout.cell_height)
+  claim result.address == address and is_genuine(layout, result)
+
+  transform = layout.cell.transform_at(address)
   Placement { address, transform, color: layout.coloring.color(address) }
 }
 
@@ -99,4 +105,40 @@ fn upright_reach(grid: Grid, transform: Transform, outline: [Point]) -> Bounds {
 // The range first..end of the numbers n for which n * step is in low..=high.
 fn steps_between(low: Int, high: Int, step: Int) -> (Int, Int) {
   (low.ceil_div(step), high.floor_div(step) + 1)
+}
+
+// Whether a placement has the transform and the color that go with its address.
+pub spec fn is_genuine(layout: Layout, placement: Placement) -> Bool {
+  Placement { address, transform, color } = placement
+  is_at(layout.cell, address, transform)
+    and color == color_at(layout.coloring, address.aspect, address.column, address.row)
+}
+
+// Whether a link lays one of `b`'s edges on its partner in `a`.
+pub spec fn share_an_edge(links: [Link], a: Placement, b: Placement) -> Bool {
+  any link in links { composes(a.transform, link.transform, b.transform) }
+}
+
+// This holds even of placements from different windows.
+pub proof fn colors_differ(layout: Layout, a: Placement, b: Placement) {
+  require is_genuine(layout, a), is_genuine(layout, b)
+  claim if share_an_edge(layout.links, a, b) { a.color != b.color }
+
+  moves = layout.links.map(link => link.transform)
+  prove every edge in 0..moves.size {
+    if composes(a.transform, moves[edge], b.transform) { a.color != b.color }
+  } by {
+    if composes(a.transform, moves[edge], b.transform) {
+      neighbors_differ(
+        layout.coloring,
+        layout.cell,
+        moves,
+        moves[edge],
+        a.address,
+        a.transform,
+        b.address,
+        b.transform,
+      )
+    }
+  }
 }

@@ -9,7 +9,9 @@ import ./lattice { Grid, Point, Position, flips, maps, maps_back }
 import ./layout { Link, is_paired, layout_of }
 import ./outline { Contact, find_contact, following, is_in_range, is_simple, max_coordinate }
 import ./picking { PointId, nearest_point, nearest_segment }
-import ./placements { Placement, Window, WindowError, covering, view_of }
+import ./placements {
+  Placement, Window, WindowError, colors_differ, covering, is_genuine, share_an_edge, view_of,
+}
 import ./scheme { Scheme }
 import ./zigzag { Repeats, Zigzag }
 
@@ -97,7 +99,29 @@ pub fn Tile.outline(self) -> List<Point> {
 // sight. It fails if there are more than `max_tiles`.
 pub fn Tile.placements(self, window: Window, max_tiles: Size = 1_000_000) -> List<Placement>
     fails WindowError {
-  covering(layout_of(@scheme), @outline(), view_of(window, @grid()), max_tiles)
+  spec layout = layout_of(@scheme)
+  claim if succeeds {
+    every placement in result { is_genuine(layout, placement) }
+  }
+
+  claim if succeeds {
+    every a in result {
+      every b in result {
+        if share_an_edge(layout.links, a, b) { a.color != b.color }
+      }
+    }
+  }
+
+  placements = covering(layout_of(@scheme), @outline(), view_of(window, @grid()), max_tiles)
+  prove every a in placements {
+    every b in placements {
+      if share_an_edge(layout.links, a, b) { a.color != b.color }
+    }
+  } by {
+    colors_differ(layout, a, b)
+  }
+
+  placements
 }
 
 // The closest point within `radius` of a position, for move_point or remove_point.
