@@ -1,5 +1,7 @@
 // Finds the copies of a tile that cover a window.
 
+part placement_rules
+
 import ./cell { Address, is_at }
 import ./coloring { Color, color_at, neighbors_differ }
 import ./lattice { Grid, Point, Transform, composes }
@@ -57,6 +59,12 @@ pub fn covering(layout: Layout, outline: [Point], view: Bounds, max_tiles: Size)
     every placement in result { is_genuine(layout, placement) }
   }
 
+  claim if succeeds {
+    every address: Address {
+      if may_show(layout, outline, address, view) { lists(result, address) }
+    }
+  }
+
   // Even a line meets a new tile in every second row. This saves a long walk through the rows of a
   // thin window, which may have no tiles of some aspect to count.
   if (view.top - view.bottom) / layout.cell.height / 2 > max_tiles {
@@ -65,24 +73,68 @@ pub fn covering(layout: Layout, outline: [Point], view: Bounds, max_tiles: Size)
 
   var placements = List<Placement>()
   for aspect in 0..layout.cell.aspects.size {
+    invariant every placement in placements { is_genuine(layout, placement) }
+    invariant every address: Address {
+      if address.aspect < aspect and may_show(layout, outline, address, view) {
+        lists(placements, address)
+      }
+    }
+
     reach = upright_reach(layout.grid, layout.cell.aspects[aspect], outline)
-    (first_row, end_row) =
-      steps_between(view.bottom - reach.top, view.top - reach.bottom, layout.cell.height)
-    for row in first_row..end_row {
-      lean = layout.grid.lean * (row * layout.cell.height)
-      (first, end) = steps_between(
-        view.left - reach.right - lean,
-        view.right - reach.left - lean,
-        2 * layout.cell.width,
-      )
-      if end - first > max_tiles - placements.size { fail :too_many_tiles(max_tiles) }
-      for column in first..end {
-        placements.push(placement_at(layout, Address { aspect, column, row }))
+    add_aspect(edit placements, layout, aspect, reach, view, max_tiles)
+  }
+
+  placements
+}
+
+// Adds the tiles of one aspect, whose box in the first repeat is `reach`.
+fn add_aspect(
+  edit placements: List<Placement>,
+  layout: Layout,
+  aspect: Size,
+  reach: Bounds,
+  view: Bounds,
+  max_tiles: Size,
+) fails WindowError {
+  spec before = old placements
+  claim grew_from(before, placements, layout)
+  claim if succeeds {
+    every address: Address {
+      if address.aspect == aspect and overlaps(layout, reach, address, view) {
+        lists(placements, address)
       }
     }
   }
 
-  placements
+  (first_row, end_row) =
+    steps_between(view.bottom - reach.top, view.top - reach.bottom, layout.cell.height)
+  for row in first_row..end_row {
+    invariant grew_from(before, placements, layout)
+    invariant every address: Address {
+      if address.aspect == aspect and address.row < row and overlaps(layout, reach, address, view) {
+        lists(placements, address)
+      }
+    }
+
+    lean = layout.grid.lean * (row * layout.cell.height)
+    (first, end) = steps_between(
+      view.left - reach.right - lean,
+      view.right - reach.left - lean,
+      2 * layout.cell.width,
+    )
+    if end - first > max_tiles - placements.size { fail :too_many_tiles(max_tiles) }
+    for column in first..end {
+      invariant grew_from(before, placements, layout)
+      invariant every address: Address {
+        is_done = address.row < row or (address.row == row and address.column < column)
+        if address.aspect == aspect and is_done and overlaps(layout, reach, address, view) {
+          lists(placements, address)
+        }
+      }
+
+      placements.push(placement_at(layout, Address { aspect, column, row }))
+    }
+  }
 }
 
 fn placement_at(layout: Layout, address: Address) -> Placement {
@@ -94,6 +146,8 @@ fn placement_at(layout: Layout, address: Address) -> Placement {
 
 // The upright box around a transformed outline.
 fn upright_reach(grid: Grid, transform: Transform, outline: [Point]) -> Bounds {
+  claim every point in outline { is_within(result, grid, transform, point) }
+
   var reach = Bounds.of(upright(grid, transform.apply(outline[0])))
   for point in outline {
     reach = reach.joined(Bounds.of(upright(grid, transform.apply(point))))
@@ -104,41 +158,8 @@ fn upright_reach(grid: Grid, transform: Transform, outline: [Point]) -> Bounds {
 
 // The range first..end of the numbers n for which n * step is in low..=high.
 fn steps_between(low: Int, high: Int, step: Int) -> (Int, Int) {
+  require step > 0
+  claim every n: Int { (result.0 <= n < result.1) == (low <= n * step <= high) }
+
   (low.ceil_div(step), high.floor_div(step) + 1)
-}
-
-// Whether a placement has the transform and the color that go with its address.
-pub spec fn is_genuine(layout: Layout, placement: Placement) -> Bool {
-  Placement { address, transform, color } = placement
-  is_at(layout.cell, address, transform)
-    and color == color_at(layout.coloring, address.aspect, address.column, address.row)
-}
-
-// Whether a link lays one of `b`'s edges on its partner in `a`.
-pub spec fn share_an_edge(links: [Link], a: Placement, b: Placement) -> Bool {
-  any link in links { composes(a.transform, link.transform, b.transform) }
-}
-
-// This holds even of placements from different windows.
-pub proof fn colors_differ(layout: Layout, a: Placement, b: Placement) {
-  require is_genuine(layout, a), is_genuine(layout, b)
-  claim if share_an_edge(layout.links, a, b) { a.color != b.color }
-
-  moves = layout.links.map(link => link.transform)
-  prove every edge in 0..moves.size {
-    if composes(a.transform, moves[edge], b.transform) { a.color != b.color }
-  } by {
-    if composes(a.transform, moves[edge], b.transform) {
-      neighbors_differ(
-        layout.coloring,
-        layout.cell,
-        moves,
-        moves[edge],
-        a.address,
-        a.transform,
-        b.address,
-        b.transform,
-      )
-    }
-  }
 }

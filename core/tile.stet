@@ -3,6 +3,7 @@
 
 part tile_rules
 
+import ./cell { Address }
 import ./coloring { ColorCount }
 import ./corners { ends_match, with_corner_at }
 import ./lattice { Grid, Point, Position, flips, maps, maps_back }
@@ -10,7 +11,8 @@ import ./layout { Link, is_paired, layout_of }
 import ./outline { Contact, find_contact, following, is_in_range, is_simple, max_coordinate }
 import ./picking { PointId, nearest_point, nearest_segment }
 import ./placements {
-  Placement, Window, WindowError, colors_differ, covering, is_genuine, share_an_edge, view_of,
+  Placement, Window, WindowError, colors_differ, covering, is_genuine, lists, may_show,
+  share_an_edge, view_of,
 }
 import ./scheme { Scheme }
 import ./zigzag { Repeats, Zigzag }
@@ -102,6 +104,13 @@ pub fn Tile.placements(self, window: Window, max_tiles: Size = 1_000_000) -> Lis
   spec layout = layout_of(@scheme)
   claim if succeeds {
     every placement in result { is_genuine(layout, placement) }
+  }
+
+  claim if succeeds {
+    view = view_of(window, layout.grid)
+    every address: Address {
+      if may_show(layout, joined(@edges), address, view) { lists(result, address) }
+    }
   }
 
   claim if succeeds {
