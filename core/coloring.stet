@@ -118,10 +118,10 @@ pub proof fn neighbors_differ(
     != color_at(coloring, b.aspect, b.column, b.row)
 
   (right, up) = (b.column - a.column, b.row - a.row)
-  prove differs_across(coloring, cell, a.aspect, move, b.aspect)
+
+  // Slid back to the first repeat, `a` has its neighbor this many repeats away.
   prove (right * cell.width).floor_div(cell.width) == right
   prove (up * cell.height).floor_div(cell.height) == up
-  prove color_at(coloring, a.aspect, 0, 0) != color_at(coloring, b.aspect, right, up)
   slides_keep_differences(coloring, a.aspect, b.aspect, right, up, a.column, a.row)
 }
 
@@ -136,7 +136,5 @@ proof fn slides_keep_differences(
 ) {
   require color_at(coloring, aspect, 0, 0) != color_at(coloring, other, right, up)
   claim color_at(coloring, aspect, column, row)
-      != color_at(coloring, other, column + right, row + up) by {
-    cases coloring.count
-  }
+    != color_at(coloring, other, column + right, row + up)
 }

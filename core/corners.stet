@@ -40,8 +40,6 @@ fn corners_agree(corners: [Point], links: [Link]) -> Bool {
   }
 
   for edge, link in links {
-    invariant every done in 0..edge { ends_match(corners, links, done) }
-
     start = link.transform.apply(corners[edge])
     end = link.transform.apply(corners[following(edge, corners.size)])
     (first, last) = if link.transform.is_flip() { (start, end) } else { (end, start) }

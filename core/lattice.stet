@@ -40,11 +40,6 @@ pub spec fn flips(transform: Transform) -> Bool {
   transform.xx * transform.yy < transform.xy * transform.yx
 }
 
-pub proof fn maps_back(there: Transform, back: Transform, from: Point, to: Point) {
-  require composes(back, there, identity), maps(there, from, to)
-  claim maps(back, to, from)
-}
-
 // The transform that applies `first`, and then this one.
 pub fn Transform.after(self, first: Transform) -> Transform {
   claim composes(self, first, result)

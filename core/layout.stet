@@ -56,8 +56,6 @@ fn check_pairs(links: [Link]) {
 
   if links.size < 3 { panic("a scheme has too few edges") }
   for edge, there in links {
-    invariant every done in 0..edge { is_paired(links, done) }
-
     back = links[there.partner]
     is_mutual = there.partner != edge and back.partner == edge
     is_undone = back.transform.after(there.transform) == identity

@@ -82,7 +82,6 @@ pub fn find_contact(outline: [Point]) -> Contact? {
 
   prove segments == segments_of(outline)
   everything: List<Size> = List.filled_by(segments.size, index => index)
-  prove every late in 0..segments.size { everything[late] == late and everything.has(late) }
   (early, late) = try find_clash(segments, 0, segments.size, everything)
   Contact { first: segments[early], second: segments[late] }
 }

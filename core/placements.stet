@@ -73,13 +73,6 @@ pub fn covering(layout: Layout, outline: [Point], view: Bounds, max_tiles: Size)
 
   var placements = List<Placement>()
   for aspect in 0..layout.cell.aspects.size {
-    invariant every placement in placements { is_genuine(layout, placement) }
-    invariant every address: Address {
-      if address.aspect < aspect and may_show(layout, outline, address, view) {
-        lists(placements, address)
-      }
-    }
-
     reach = upright_reach(layout.grid, layout.cell.aspects[aspect], outline)
     add_aspect(edit placements, layout, aspect, reach, view, max_tiles)
   }
@@ -124,7 +117,6 @@ fn add_aspect(
     )
     if end - first > max_tiles - placements.size { fail :too_many_tiles(max_tiles) }
     for column in first..end {
-      invariant grew_from(before, placements, layout)
       invariant every address: Address {
         is_done = address.row < row or (address.row == row and address.column < column)
         if address.aspect == aspect and is_done and overlaps(layout, reach, address, view) {

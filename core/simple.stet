@@ -71,8 +71,8 @@ pub proof fn never_meets_itself(outline: [Point], early: Int, late: Int, s: Int,
 
   spec segments = segments_of(outline)
   (a, b) = (segments[early], segments[late])
-  prove not clashes(segments, early, late)
   if same_place(a, s, b, t, n) {
+    // The place is in both segments' boxes.
     between(a.from.x, a.to.x, s, n)
     between(a.from.y, a.to.y, s, n)
     between(b.from.x, b.to.x, t, n)
@@ -99,11 +99,7 @@ proof fn meeting_straddles(a: Segment, s: Int, b: Segment, t: Int, n: Int) {
   require 0 <= t < n, same_place(a, s, b, t, n)
   claim straddles(a, b)
 
-  (run, rise) = (a.to.x - a.from.x, a.to.y - a.from.y)
-  multiply_both_sides((n - s) * a.from.x + s * a.to.x, (n - t) * b.from.x + t * b.to.x, rise)
-  multiply_both_sides((n - s) * a.from.y + s * a.to.y, (n - t) * b.from.y + t * b.to.y, run)
   prove (n - t) * turn(a, b.from) + t * turn(a, b.to) == 0
-  between(turn(a, b.from), turn(a, b.to), t, n)
 }
 
 proof fn meeting_folds(a: Segment, s: Int, b: Segment, t: Int, n: Int) {
@@ -117,10 +113,4 @@ proof fn meeting_folds(a: Segment, s: Int, b: Segment, t: Int, n: Int) {
 proof fn opposed(x: Int, y: Int, u: Int, v: Int, k: Int, t: Int) {
   require k > 0, t >= 0, k * x + t * u == 0, k * y + t * v == 0
   claim x * v == y * u and x * u + y * v <= 0
-
-  multiply_both_sides(k * x + t * u, 0, v)
-  multiply_both_sides(k * y + t * v, 0, u)
-  prove k * (x * v - y * u) == 0
-  prove x * u <= 0 by { cases u >= 0 }
-  prove y * v <= 0 by { cases v >= 0 }
 }

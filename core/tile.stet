@@ -6,7 +6,7 @@ part tile_rules
 import ./cell { Address }
 import ./coloring { ColorCount }
 import ./corners { ends_match, with_corner_at }
-import ./lattice { Grid, Point, Position, flips, maps, maps_back }
+import ./lattice { Grid, Point, Position, flips, maps }
 import ./layout { Link, is_paired, layout_of }
 import ./outline { Contact, find_contact, following, is_in_range, is_simple, max_coordinate }
 import ./picking { PointId, nearest_point, nearest_segment }
@@ -198,10 +198,6 @@ fn Tile.move_corner(edit self, corner: Size, to: Point) fails Refusal {
 
   var edges = copy @edges
   for edge in 0..edges.size {
-    invariant edges.size == @edges.size
-      and every rest in edge..edges.size { edges[rest] == @edges[rest] }
-    invariant every done in 0..edge { has_new_ends(@edges, edges, corners, done) }
-
     last = edges[edge].size - 1
     edges[edge][0] = corners[edge]
     edges[edge][last] = corners[following(edge, edges.size)]

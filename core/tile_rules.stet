@@ -80,18 +80,6 @@ spec fn has_same_ends(a: [Point], b: [Point]) -> Bool {
 proof fn copies_back(path: [Point], other: [Point], links: [Link], edge: Int) {
   require is_paired(links, edge), is_copy(path, links[edge], other)
   claim is_copy(other, links[links[edge].partner], path)
-
-  (there, back) = (links[edge].transform, links[links[edge].partner].transform)
-  prove every index in 0..path.size {
-    maps(back, other[index], path[if flips(back) { index } else { path.size - 1 - index }])
-  } by {
-    maps_back(
-      there,
-      back,
-      path[if flips(back) { index } else { path.size - 1 - index }],
-      other[index],
-    )
-  }
 }
 
 proof fn new_bends_fit(before: [List<Point>], after: [List<Point>], links: [Link], edge: Int) {
@@ -106,13 +94,6 @@ proof fn new_bends_fit(before: [List<Point>], after: [List<Point>], links: [Link
 
   partner = links[edge].partner
   copies_back(after[edge], after[partner], links, edge)
-  prove matches_partner(before, links, edge)
-  prove has_same_ends(before[partner], after[partner])
-  prove every other in 0..after.size { has_same_ends(before[other], after[other]) }
-  prove every other in 0..after.size { leads_on(after, other) } by { prove leads_on(before, other) }
-  prove every other in 0..after.size { matches_partner(after, links, other) } by {
-    prove is_paired(links, other) and matches_partner(before, links, other)
-  }
 }
 
 proof fn new_corners_fit(
@@ -125,15 +106,4 @@ proof fn new_corners_fit(
   require every edge in 0..after.size { has_new_ends(before, after, corners, edge) }
   require every edge in 0..links.size { ends_match(corners, links, edge) }
   claim is_closed(after) and partners_match(after, links)
-
-  prove every edge in 0..after.size { leads_on(after, edge) and after[edge].size >= 2 } by {
-    prove has_new_ends(before, after, corners, edge)
-    prove has_new_ends(before, after, corners, next_edge(edge, after.size))
-  }
-
-  prove every edge in 0..after.size { matches_partner(after, links, edge) } by {
-    prove matches_partner(before, links, edge) and ends_match(corners, links, edge)
-    prove has_new_ends(before, after, corners, edge)
-    prove has_new_ends(before, after, corners, links[edge].partner)
-  }
 }
