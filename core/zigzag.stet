@@ -37,14 +37,14 @@ fn from_pairs(pairs: [(F64, F64)]) -> Zigzag {
 pub type Repeats = Int where it >= 1
 
 // How many segments each one becomes, or none if that's more than an Int holds.
-pub fn Zigzag.growth(self, repeats: Repeats, rounds: Size) -> Int? {
+internal fn Zigzag.growth(self, repeats: Repeats, rounds: Size) -> Int? {
   if @bends.is_empty() { return repeats }
   (try (@bends.size + 1).checked_pow(rounds)).checked_mul(repeats)
 }
 
 // Cuts each segment into `repeats` equal parts, and then applies the rule to every segment `rounds`
 // times over. It's none if a point would be too far out to snap to the lattice.
-pub fn Zigzag.applied(
+internal fn Zigzag.applied(
   self,
   path: [Point],
   grid: Grid,
