@@ -12,3 +12,13 @@
 4. The copies fit together, with no gap and no overlap.
 5. No copy that shows in a window is missing from its placements.
 6. Tiles that share an edge never get the same color, and the colors repeat.
+
+## Other rules
+- A drag is judged by where it ends, so a point may jump over another part of the outline.
+- Dragging a corner takes its linked corners along, and leaves the bends where they are.
+- The size of a scheme's repeat is fixed, so no edit changes a tile's area.
+- Two points in a row at the same place count as touching. So a zigzag that's finer than the lattice is refused with `:touches_itself`.
+- A zigzag's points are rounded to the lattice on the edge that was named, and then copied to its partner. Only the last round's outline is checked.
+- Tiles that meet only at a corner may have the same color.
+- A copy has the same address and color in every window, and through every edit.
+- A window includes its border, and may have no width or height.
