@@ -19,6 +19,7 @@
 - The size of a scheme's repeat is fixed, so no edit changes a tile's area.
 - Two points in a row at the same place count as touching. So a zigzag that's finer than the lattice is refused with `:touches_itself`.
 - A zigzag's points are rounded to the lattice on the edge that was named, and then copied to its partner. Only the last round's outline is checked.
+- A zigzag with no rounds, or whose rule has no bends, changes nothing, whatever its `repeats`.
 - Tiles that meet only at a corner may have the same color.
 - A copy has the same address and color in every window, and through every edit.
 - A window includes its border, and may have no width or height.

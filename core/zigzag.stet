@@ -36,9 +36,12 @@ fn from_pairs(pairs: [(F64, F64)]) -> Zigzag {
 
 pub type Repeats = Int where it >= 1
 
+// With nothing to draw, a segment isn't even cut into its repeats.
+fn Zigzag.does_nothing(self, rounds: Size) -> Bool { rounds == 0 or @bends.is_empty() }
+
 // How many segments each one becomes, or none if that's more than an Int holds.
 internal fn Zigzag.growth(self, repeats: Repeats, rounds: Size) -> Int? {
-  if @bends.is_empty() { return repeats }
+  if @does_nothing(rounds) { return 1 }
   (try (@bends.size + 1).checked_pow(rounds)).checked_mul(repeats)
 }
 
@@ -51,9 +54,9 @@ internal fn Zigzag.applied(
   repeats: Repeats,
   rounds: Size,
 ) -> List<Point>? {
+  if @does_nothing(rounds) { return copy path }
   cuts = List.filled_by(repeats - 1, cut => Offset { along: F64(cut + 1) / F64(repeats), out: 0.0 })
   var points = try with_bends(path, grid, cuts)
-  if @bends.is_empty() { return points }
   for _ in 0..rounds { points = try with_bends(points, grid, @bends) }
   points
 }

@@ -66,7 +66,8 @@ test "max_points counts the whole outline" {
 
 test "no rounds, or a rule with no bends, changes nothing" {
   var tile = Tile(:square_slide)
-  tile.zigzag(0, Zigzag.snowflake(), rounds: 0)
-  tile.zigzag(0, Zigzag { bends: [] }, rounds: 1 << 50)
+  repeats = each(1, 3, Int.max_value())
+  tile.zigzag(0, Zigzag.snowflake(), repeats, rounds: 0, max_points: 4)
+  tile.zigzag(0, Zigzag { bends: [] }, repeats, rounds: each(0, 1, 1 << 50), max_points: 4)
   expect tile == Tile(:square_slide)
 }
