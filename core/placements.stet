@@ -4,7 +4,7 @@ part placement_rules
 
 import ./cell { Address, is_at }
 import ./coloring { Color, color_at, neighbors_differ }
-import ./lattice { Grid, Point, Transform, composes }
+import ./lattice { Grid, Point, Transform, composes, maps }
 import ./layout { Layout, Link }
 import ./outline { Bounds }
 
@@ -38,6 +38,12 @@ fn upright(grid: Grid, point: Point) -> Point {
 
 // The smallest upright box that holds the window.
 pub fn view_of(window: Window, grid: Grid) -> Bounds fails WindowError {
+  claim if is_sound(window) {
+    succeeds and is_rounded_out(window, grid, result)
+  } else {
+    fails :bad_window
+  }
+
   Window { x, y, width, height } = window
   if not (width >= 0.0 and height >= 0.0) { fail :bad_window }
   (right, top) = (x + width, y + height)

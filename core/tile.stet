@@ -11,8 +11,8 @@ import ./layout { Link, is_paired, layout_of }
 import ./outline { Contact, find_contact, following, is_in_range, is_simple, max_coordinate }
 import ./picking { PointId, nearest_point, nearest_segment }
 import ./placements {
-  Placement, Window, WindowError, colors_differ, covering, is_genuine, lists, may_show,
-  share_an_edge, view_of,
+  Extremes, Placement, Window, WindowError, colors_differ, covering, drawn_copy_may_show,
+  is_drawn_in, is_genuine, lists, may_show, share_an_edge, view_of,
 }
 import ./scheme { Scheme }
 import ./zigzag { Repeats, Zigzag }

@@ -107,3 +107,27 @@ proof fn new_corners_fit(
   require every edge in 0..links.size { ends_match(corners, links, edge) }
   claim is_closed(after) and partners_match(after, links)
 }
+
+// The harm, in the plane and with no word of views: a copy is drawn in the window, but not listed.
+pub proof fn no_drawn_copy_is_missing(
+  tile: Tile,
+  window: Window,
+  max_tiles: Size,
+  placement: Placement,
+  extremes: Extremes,
+) {
+  require is_genuine(layout_of(tile.scheme), placement)
+  require is_drawn_in(window, tile.grid(), joined(tile.edges), placement.transform, extremes)
+  claim if tile.placements(window, max_tiles) returns listed { listed.has(placement) }
+
+  if view_of(window, tile.grid()) returns view {
+    drawn_copy_may_show(
+      layout_of(tile.scheme),
+      joined(tile.edges),
+      window,
+      view,
+      placement,
+      extremes,
+    )
+  }
+}

@@ -51,6 +51,33 @@ test "no placement is far from the window" {
   }
 }
 
+test "a copy is listed if it just touches a side of the window, and not if it's a step away" {
+  tile = mangled(each(Scheme.all), 10)
+  (x, y) = each((0.0, 0.0), (-7e9, 3e9), (4e15, -4e15), (-4e15, 4e15))
+  placement = tile.placements(window_at(x, y, 0.0, 0.0))[0]
+  shape = tile.outline().map(point => tile.grid().position(placement.transform.apply(point)))
+  (xs, ys) =
+    (shape.map(spot => spot.x).sorted_by(n => n), shape.map(spot => spot.y).sorted_by(n => n))
+  (left, right, bottom, top) = (xs[0], xs[xs.size - 1], ys[0], ys[ys.size - 1])
+
+  // So far out, a float only counts half steps, and so a row can be misjudged by one.
+  step = if x.abs() > 1e15 { 2.0 } else { 1.0 }
+  for size in [0.0, 4096.0] {
+    for gap in [0.0, step] {
+      windows = [
+        window_at(right + gap, bottom, size, size),
+        window_at(left - gap - size, bottom, size, size),
+        window_at(left, top + gap, size, size),
+        window_at(left, bottom - gap - size, size, size),
+      ]
+
+      for window in windows {
+        expect tile.placements(window).has(placement) == (gap == 0.0)
+      }
+    }
+  }
+}
+
 test "a window gets just the squares that it meets" {
   placements = Tile(:square_slide).placements(window_at(-10.0, 10.0, 20.0, 20.0))
   expect placements.map(placement => (placement.address.column, placement.address.row))
