@@ -101,6 +101,16 @@ spec fn differs_across(
       != color_at(coloring, other, x.floor_div(cell.width), y.floor_div(cell.height))
 }
 
+// Sliding by `count` cells, any number of times along either axis, keeps every color.
+pub proof fn colors_repeat(coloring: Coloring, a: Address, b: Address, right: Int, up: Int) {
+  require b.aspect == a.aspect
+  require b.column == a.column + right * coloring.count, b.row == a.row + up * coloring.count
+  claim color_at(coloring, a.aspect, a.column, a.row)
+      == color_at(coloring, b.aspect, b.column, b.row) by {
+    cases coloring.count == 2
+  }
+}
+
 // What holds of the first repeat holds of any two neighbors in the plane.
 pub proof fn neighbors_differ(
   coloring: Coloring,

@@ -42,6 +42,20 @@ pub spec fn lists(placements: [Placement], address: Address) -> Bool {
   any placement in placements { placement.address == address }
 }
 
+// The addresses only go up, so none is there twice.
+spec fn is_in_order(placements: [Placement]) -> Bool {
+  every late in 0..placements.size {
+    every early in 0..late {
+      comes_before(placements[early].address, placements[late].address)
+    }
+  }
+}
+
+spec fn comes_before(a: Address, b: Address) -> Bool {
+  if a.aspect != b.aspect { return a.aspect < b.aspect }
+  if a.row != b.row { a.row < b.row } else { a.column < b.column }
+}
+
 // Its size isn't negative, and its sides are within 2^52 of the origin.
 pub spec fn is_sound(window: Window) -> Bool {
   Window { x, y, width, height } = window

@@ -71,6 +71,8 @@ pub fn covering(layout: Layout, outline: [Point], view: Bounds, max_tiles: Size)
     }
   }
 
+  claim if succeeds { is_in_order(result) } else { fails :too_many_tiles(_) }
+
   // Even a line meets a new tile in every second row. This saves a long walk through the rows of a
   // thin window, which may have no tiles of some aspect to count.
   if (view.top - view.bottom) / layout.cell.height / 2 > max_tiles {
@@ -79,6 +81,8 @@ pub fn covering(layout: Layout, outline: [Point], view: Bounds, max_tiles: Size)
 
   var placements = List<Placement>()
   for aspect in 0..layout.cell.aspects.size {
+    invariant is_in_order(placements) and every done in placements { done.address.aspect < aspect }
+
     reach = upright_reach(layout.grid, layout.cell.aspects[aspect], outline)
     add_aspect(edit placements, layout, aspect, reach, view, max_tiles)
   }
@@ -95,8 +99,11 @@ fn add_aspect(
   view: Bounds,
   max_tiles: Size,
 ) fails WindowError {
+  proved require is_in_order(placements), every done in placements { done.address.aspect < aspect }
   spec before = old placements
+  claim is_in_order(placements) and every done in placements { done.address.aspect <= aspect }
   claim grew_from(before, placements, layout)
+  claim succeeds or fails :too_many_tiles(_)
   claim if succeeds {
     every address: Address {
       if address.aspect == aspect and overlaps(layout, reach, address, view) {
@@ -109,6 +116,11 @@ fn add_aspect(
     steps_between(view.bottom - reach.top, view.top - reach.bottom, layout.cell.height)
   for row in first_row..end_row {
     invariant grew_from(before, placements, layout)
+    invariant is_in_order(placements)
+    invariant every done in placements {
+      done.address.aspect < aspect or (done.address.aspect == aspect and done.address.row < row)
+    }
+
     invariant every address: Address {
       if address.aspect == aspect and address.row < row and overlaps(layout, reach, address, view) {
         lists(placements, address)
@@ -123,6 +135,11 @@ fn add_aspect(
     )
     if end - first > max_tiles - placements.size { fail :too_many_tiles(max_tiles) }
     for column in first..end {
+      invariant is_in_order(placements)
+      invariant every done in placements {
+        comes_before(done.address, Address { aspect, column, row })
+      }
+
       invariant every address: Address {
         is_done = address.row < row or (address.row == row and address.column < column)
         if address.aspect == aspect and is_done and overlaps(layout, reach, address, view) {

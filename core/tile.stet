@@ -12,7 +12,7 @@ import ./outline { Contact, find_contact, following, is_in_range, is_simple, max
 import ./picking { PointId, nearest_point, nearest_segment }
 import ./placements {
   Extremes, Placement, Window, WindowError, colors_differ, covering, drawn_copy_may_show,
-  is_drawn_in, is_genuine, lists, may_show, share_an_edge, view_of,
+  is_drawn_in, is_genuine, is_sound, lists, may_show, share_an_edge, view_of,
 }
 import ./scheme { Scheme }
 import ./zigzag { Repeats, Zigzag }
@@ -102,8 +102,17 @@ pub fn Tile.outline(self) -> List<Point> {
 pub fn Tile.placements(self, window: Window, max_tiles: Size = 1_000_000) -> List<Placement>
     fails WindowError {
   spec layout = layout_of(@scheme)
+  claim (fails :bad_window) == not is_sound(window)
   claim if succeeds {
-    every placement in result { is_genuine(layout, placement) }
+    every placement in result {
+      is_genuine(layout, placement) and placement.color < @color_count()
+    }
+  }
+
+  claim if succeeds {
+    every late in 0..result.size {
+      every early in 0..late { result[early].address != result[late].address }
+    }
   }
 
   claim if succeeds {

@@ -36,6 +36,13 @@ test "the colors repeat after color_count cells, and all are used" {
   expect Set.of(colors.values()) == Set.of(List.filled_by(count, color => color))
 }
 
+test "a copy keeps its transform and color through edits, and in another window" {
+  scheme = each(Scheme.all)
+  before = Tile(scheme).placements(square_at(-2e6, -2e6, 4e6))
+  after = mangled(scheme, 11).placements(square_at(1e5, -4e5, 3e5))
+  expect after.size > 4 and after.all(placement => before.has(placement))
+}
+
 // Two colors are enough just when an even number of tiles meet at every corner.
 test "a third color is only used where it's needed" {
   tile = Tile(each(Scheme.all))
