@@ -8,10 +8,17 @@ import ./outline { following }
 // links lead back to the corner by a turn about it.
 pub fn with_corner_at(corners: [Point], links: [Link], corner: Size, to: Point) -> List<Point>? {
   proved require corner < corners.size == links.size
+  proved require every link in links { link.partner < links.size }
   claim if result is some(moved) {
     moved.size == corners.size
       and moved[corner] == to
       and every edge in 0..links.size { ends_match(moved, links, edge) }
+  }
+
+  claim if result is some(moved) {
+    every other in 0..corners.size {
+      moved[other] == corners[other] or are_linked(links, corner, other)
+    }
   }
 
   var moved = copy corners, at = corner, is_start = true
@@ -19,12 +26,19 @@ pub fn with_corner_at(corners: [Point], links: [Link], corner: Size, to: Point) 
 
   // This visits the tiles around the corner in turn. Each has one of our corners there, and we
   // leave it by the edge that we didn't come in by.
-  for _ in 0..corners.size {
+  for step in 0..corners.size {
+    invariant at < corners.size and leads_to(links, corner, at, step)
+    invariant every other in 0..corners.size {
+      moved[other] == corners[other] or are_linked(links, corner, other)
+    }
+
     link = links[if is_start { at } else if at == 0 { corners.size - 1 } else { at - 1 }]
     lands_on_start = is_start == link.transform.is_flip()
     next = if lands_on_start { link.partner } else { following(link.partner, corners.size) }
     if next == corner { break }
     moved[next] = link.transform.apply(moved[at])
+    prove lays_on(links, at, next)
+    prove leads_to(links, corner, next, step + 1)
     at = next
     is_start = not lands_on_start
   }
@@ -63,5 +77,30 @@ pub spec fn ends_match(corners: [Point], links: [Link], edge: Int) -> Bool {
     maps(transform, start, first) and maps(transform, end, last)
   } else {
     maps(transform, start, last) and maps(transform, end, first)
+  }
+}
+
+// Whether a chain of links lays one corner on another. It needn't use more links than there are.
+pub spec fn are_linked(links: [Link], corner: Int, other: Int) -> Bool {
+  any steps in 0..=links.size { leads_to(links, corner, other, steps) }
+}
+
+spec fn leads_to(links: [Link], from: Int, to: Int, steps: Int) -> Bool {
+  if steps <= 0 { return to == from }
+  any last in 0..links.size {
+    leads_to(links, from, last, steps - 1) and lays_on(links, last, to)
+  }
+}
+
+// Whether `from` is an end of some edge, and `to` is the matching end of its partner.
+spec fn lays_on(links: [Link], from: Int, to: Int) -> Bool {
+  any edge, link in links {
+    end = if edge + 1 < links.size { edge + 1 } else { 0 }
+    partner_end = if link.partner + 1 < links.size { link.partner + 1 } else { 0 }
+    if flips(link.transform) {
+      (from == edge and to == link.partner) or (from == end and to == partner_end)
+    } else {
+      (from == edge and to == partner_end) or (from == end and to == link.partner)
+    }
   }
 }

@@ -5,7 +5,7 @@ part tile_rules
 
 import ./cell { Address }
 import ./coloring { ColorCount }
-import ./corners { ends_match, with_corner_at }
+import ./corners { are_linked, ends_match, with_corner_at }
 import ./lattice { Grid, Point, Position, flips, maps }
 import ./layout { Link, is_paired, layout_of }
 import ./outline { Contact, find_contact, following, is_in_range, is_simple, max_coordinate }
@@ -178,6 +178,8 @@ pub fn Tile.add_point(edit self, id: PointId, point: Point) fails Refusal {
     @edges[id.edge] == before[..id.index] + [point] + before[id.index..]
   }
 
+  claim if succeeds { changes_only_pair(old self, self, id.edge) }
+
   path = @path_with(id)
   if id.index == 0 { fail :is_corner }
   @set_bends(id.edge, path[1..id.index] + [point] + path[id.index..path.size - 1])
@@ -188,6 +190,17 @@ pub fn Tile.add_point(edit self, id: PointId, point: Point) fails Refusal {
 pub fn Tile.move_point(edit self, id: PointId, to: Point) fails Refusal {
   claim if fails { identical(self, old self) }
   claim if succeeds { @edges[id.edge][id.index] == to }
+  claim if succeeds {
+    before = (old @edges)[id.edge]
+    if id.index == 0 {
+      moves_only_linked_corners(old self, self, id.edge)
+    } else if id.index == before.size - 1 {
+      moves_only_linked_corners(old self, self, next_edge(id.edge, @edges.size))
+    } else {
+      @edges[id.edge] == before.with_item_at(id.index, to)
+        and changes_only_pair(old self, self, id.edge)
+    }
+  }
 
   path = @path_with(id)
   if @corner_at(id) is some(corner) { return @move_corner(corner, to) }
@@ -198,9 +211,7 @@ fn Tile.move_corner(edit self, corner: Size, to: Point) fails Refusal {
   proved require corner < @edges.size
   claim if fails { identical(self, old self) }
   claim if succeeds { @edges.size == old @edges.size and @edges[corner][0] == to }
-  claim if succeeds {
-    every edge in 0..@edges.size { @edges[edge].size == (old @edges)[edge].size }
-  }
+  claim if succeeds { moves_only_linked_corners(old self, self, corner) }
 
   if not is_in_range(to) { fail :out_of_range }
   corners = with_corner_at(@corners(), @links(), corner, to) else fail :is_pinned
@@ -228,6 +239,7 @@ pub fn Tile.is_pinned(self, id: PointId) -> Bool fails Refusal {
 pub fn Tile.remove_point(edit self, id: PointId) fails Refusal {
   claim if fails { identical(self, old self) }
   claim if succeeds { @edges[id.edge] == (old @edges)[id.edge].without(id.index) }
+  claim if succeeds { changes_only_pair(old self, self, id.edge) }
 
   path = @path_with(id)
   if @corner_at(id) is not none { fail :is_corner }

@@ -45,16 +45,31 @@ pub spec fn joined(edges: [List<Point>]) -> [Point] {
 
 // The edge has these bends between its old corners, and nothing else changed but its partner.
 pub spec fn has_new_bends(before: Tile, after: Tile, edge: Int, bends: [Point]) -> Bool {
-  if not (0 <= edge < before.edges.size == after.edges.size) or after.scheme != before.scheme {
-    return false
-  }
-
+  if not changes_only_pair(before, after, edge) { return false }
   path = before.edges[edge]
   after.edges[edge] == [path[0]] + bends + [path[path.size - 1]]
+}
+
+// The scheme is the same, and so is every edge but this one and its partner.
+pub spec fn changes_only_pair(before: Tile, after: Tile, edge: Int) -> Bool {
+  after.scheme == before.scheme
+    and 0 <= edge < before.edges.size == after.edges.size
     and every other in 0..after.edges.size {
       other == edge
         or other == layout_of(before.scheme).links[edge].partner
         or after.edges[other] == before.edges[other]
+    }
+}
+
+// The scheme is the same, and so is every bend, and every corner that isn't linked to this one.
+pub spec fn moves_only_linked_corners(before: Tile, after: Tile, corner: Int) -> Bool {
+  after.scheme == before.scheme
+    and after.edges.size == before.edges.size
+    and every edge in 0..after.edges.size {
+      (was, path) = (before.edges[edge], after.edges[edge])
+      path.size == was.size
+        and (every index in 1..path.size - 1 { path[index] == was[index] })
+        and (path[0] == was[0] or are_linked(layout_of(before.scheme).links, corner, edge))
     }
 }
 

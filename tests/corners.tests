@@ -1,5 +1,5 @@
-import interlock { Point, Scheme, Tile }
-import ./helpers { at, id }
+import interlock { Point, Scheme, Tile, Transform }
+import ./helpers { at, id, mangled }
 
 test "a sliding square's corners all move together, and its bends stay" {
   var tile = Tile(:square_slide)
@@ -42,11 +42,31 @@ test "a corner is pinned just when the pattern turns about it, and otherwise goe
   }
 }
 
-// This goes by the wallpaper group, and not by the links.
+test "a dragged corner takes just its own copies along, and leaves every bend" {
+  before = mangled(each(Scheme.all), 12)
+  spot = id(each(0..before.edges.size), 0)
+  if before.is_pinned(spot) { return }
+  from = before.edges[spot.edge][0]
+  to = Point { x: from.x + 7, y: from.y - 3 }
+  var tile = copy before
+  tile.move_point(spot, to)
+  expect tile.scheme == before.scheme
+  expect tile.outline() == before.outline().map(point => {
+    moves_between(before.scheme, from, point).first()?.apply(to) else point
+  })
+}
+
 fn is_center_of_a_turn(scheme: Scheme, point: Point) -> Bool {
+  moves_between(scheme, point, point).size > 1
+}
+
+// The moves of the pattern that take one point to another. This goes by the wallpaper group, and
+// not by the links.
+fn moves_between(scheme: Scheme, from: Point, to: Point) -> List<Transform> {
   (width, height) = (scheme.cell.0 * 10_000, scheme.cell.1 * 10_000)
-  scheme.symmetry.aspects(width, height)[1..].any(aspect => {
-    image = aspect.apply(point)
-    (image.x - point.x) % width == 0 and (image.y - point.y) % height == 0
+  scheme.symmetry.aspects(width, height).filter_map(aspect => {
+    image = aspect.apply(from)
+    (x, y) = (to.x - image.x, to.y - image.y)
+    if x % width == 0 and y % height == 0 { aspect.slid(x, y) } else { none }
   })
 }
