@@ -23,6 +23,7 @@ pub type Tile { pub readonly scheme: Scheme, pub readonly edges: List<List<Point
   claim is_closed(@edges)
   claim partners_match(@edges, layout_of(@scheme).links)
   claim is_simple(joined(@edges))
+  claim are_in_range(@edges)
 
 pub Tile is Equal
 
@@ -55,6 +56,8 @@ Refusal is Shown {
 
 // The scheme's starting shape, with straight edges.
 pub fn Tile.new(scheme: Scheme) -> Tile {
+  claim result.scheme == scheme
+
   corners = layout_of(scheme).corners
   edges = List.filled_by(corners.size, edge => {
     path: List<Point> = [corners[edge], corners[following(edge, corners.size)]]
@@ -66,6 +69,13 @@ pub fn Tile.new(scheme: Scheme) -> Tile {
 
 // Makes a tile again from its `scheme` and `edges`, which are all that has to be saved.
 pub fn Tile.from_edges(scheme: Scheme, take edges: List<List<Point>>) -> Tile fails Refusal {
+  claim if succeeds { result.scheme == scheme and result.edges == old edges }
+
+  // No tile's own edges are ever refused.
+  claim if fails {
+    every tile: Tile { tile.scheme != scheme or tile.edges != old edges }
+  }
+
   links = layout_of(scheme).links
   if edges.size != links.size or edges.any(path => path.size < 2) { fail :does_not_fit }
   for edge, path in edges {
@@ -157,6 +167,11 @@ pub fn Tile.set_bends(edit self, edge: Int, bends: [Point]) fails Refusal {
   claim if fails { identical(self, old self) }
   claim if succeeds { has_new_bends(old self, self, edge, bends) }
 
+  // It's only refused if no tile at all has those bends.
+  claim if fails {
+    every other: Tile { not has_new_bends(old self, other, edge, bends) }
+  }
+
   before = @path(edge)
   if not bends.all(is_in_range) { fail :out_of_range }
   path = [before[0]] + bends + [before[before.size - 1]]
@@ -166,6 +181,12 @@ pub fn Tile.set_bends(edit self, edge: Int, bends: [Point]) fails Refusal {
   edges[link.partner] = carried(path, link)
   edges[edge] = path
   proof new_bends_fit(@edges, edges, @links(), edge)
+  prove every other: Tile {
+    if has_new_bends(self, other, edge, bends) { other.edges == edges }
+  } by {
+    copies_agree(edges[edge], link, other.edges[link.partner], edges[link.partner])
+  }
+
   check_outline(edges)
   @edges = edges
 }
@@ -306,7 +327,8 @@ fn outline_of(edges: [List<Point>]) -> List<Point> {
 }
 
 fn check_outline(edges: [List<Point>]) fails Refusal {
-  claim if succeeds { is_simple(joined(edges)) }
+  proved require is_closed(edges)
+  claim succeeds == (are_in_range(edges) and is_simple(joined(edges)))
   claim if fails :touches_itself(_) { not is_simple(joined(edges)) }
 
   points = outline_of(edges)

@@ -2,6 +2,14 @@
 
 part of tile
 
+pub spec fn are_in_range(edges: [List<Point>]) -> Bool {
+  every path in edges {
+    every point in path {
+      point.x.abs() <= 1_000_000_000 and point.y.abs() <= 1_000_000_000
+    }
+  }
+}
+
 // Each edge ends where the next one starts.
 pub spec fn is_closed(edges: [List<Point>]) -> Bool {
   (every path in edges { path.size >= 2 }) and every edge in 0..edges.size { leads_on(edges, edge) }
@@ -95,6 +103,16 @@ spec fn has_same_ends(a: [Point], b: [Point]) -> Bool {
 proof fn copies_back(path: [Point], other: [Point], links: [Link], edge: Int) {
   require is_paired(links, edge), is_copy(path, links[edge], other)
   claim is_copy(other, links[links[edge].partner], path)
+}
+
+proof fn copies_agree(path: [Point], link: Link, a: [Point], b: [Point]) {
+  require is_copy(path, link, a), is_copy(path, link, b)
+  claim a == b
+
+  prove every index in 0..path.size { a[index] == b[index] } by {
+    from = path[if flips(link.transform) { index } else { path.size - 1 - index }]
+    prove maps(link.transform, from, a[index]) and maps(link.transform, from, b[index])
+  }
 }
 
 proof fn new_bends_fit(before: [List<Point>], after: [List<Point>], links: [Link], edge: Int) {
