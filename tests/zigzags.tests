@@ -1,4 +1,4 @@
-import interlock { Offset, Scheme, Tile, Zigzag }
+import interlock { Offset, Point, Position, Scheme, Tile, Zigzag }
 import ./helpers { at, twice_area }
 
 fn peak(out: F64) -> Zigzag { Zigzag { bends: [Offset { along: 0.5, out }] } }
@@ -21,6 +21,58 @@ test "a rule keeps its shape on a triangular grid" {
   var tile = Tile(:triangle_half_turn)
   tile.zigzag(0, Zigzag.snowflake())
   expect tile.edges[0] == [at(0, 0), at(30, 0), at(60, -30), at(60, 0), at(90, 0)]
+}
+
+test "each ready-made rule has the shape that it's named for" {
+  expect bends_of(Zigzag.lightning()) == [at(30, -15), at(90, 15)]
+  expect bends_of(Zigzag.snowflake()) == [at(40, 0), Point { x: 60_000, y: -34_641 }, at(80, 0)]
+  expect bends_of(Zigzag.battlement())
+    == [at(30, 0), at(30, -30), at(60, -30), at(60, 0), at(60, 30), at(90, 30), at(90, 0)]
+}
+
+// What a rule draws on the bottom of a square.
+fn bends_of(rule: Zigzag) -> List<Point> {
+  var tile = Tile(:square_slide)
+  tile.zigzag(0, rule)
+  copy tile.edges[0][1..tile.edges[0].size - 1]
+}
+
+// Where a bend belongs, found by heading and distance, which isn't how the package finds it.
+fn ideal_bend(from: Position, to: Position, repeat: Int, repeats: Int, bend: Offset) -> Position {
+  length = (to.x - from.x).hypot(to.y - from.y) / F64(repeats)
+  along = F64(repeat) + bend.along
+  heading = (to.y - from.y).atan2(to.x - from.x) - bend.out.atan2(along)
+  distance = length * along.hypot(bend.out)
+  Position { x: from.x + distance * heading.cos(), y: from.y + distance * heading.sin() }
+}
+
+test "on every edge of every scheme, a zigzag's bends are where its rule says" {
+  var tile = Tile(each(Scheme.all))
+  (edge, repeats) = (each(0..tile.edges.size), each(1, 3))
+  tile.zigzag(edge, Zigzag { bends: [Offset { along: 0.41, out: 0.013 }] })
+  (before, grid) = (tile, tile.grid())
+  bends = [Offset { along: 0.137, out: 0.011 }, Offset { along: 0.613, out: -0.029 }]
+  tile.zigzag(edge, Zigzag { bends: copy bends[..] }, repeats)
+
+  (was, path) = (before.edges[edge], tile.edges[edge])
+  expect path.size == 2 * repeats * 3 + 1
+  expect [path[0], path[repeats * 3], path[path.size - 1]] == was
+
+  // Snapping moves a point by up to half a step. A repeat's ends were snapped before its bends.
+  tolerance = if repeats == 1 { 0.500001 } else { 1.05 }
+  for index, point in path[1..] {
+    (segment, repeat) = (index / 3 / repeats, index / 3 % repeats)
+    (from, to) = (grid.position(was[segment]), grid.position(was[segment + 1]))
+    ideal = ideal_bend(from, to, repeat, repeats, bends.get(index % 3)
+      else Offset { along: 1.0, out: 0.0 })
+    expect (grid.position(point).x - ideal.x).abs() <= tolerance
+    expect (grid.position(point).y - ideal.y).abs() <= tolerance * grid.row_height
+  }
+
+  for other in 0..tile.edges.size {
+    is_linked = other == edge or other == tile.links()[edge].partner
+    expect (tile.edges[other] == before.edges[other]) == not is_linked
+  }
 }
 
 test "every scheme takes a zigzag on all of its edges" {
