@@ -93,9 +93,39 @@ pub fn Grid.position(self, point: Point) -> Position {
 // The closest point in the closest row of the lattice. It's none if the position isn't finite, or
 // is too far out for an Int.
 pub fn Grid.snap(self, position: Position) -> Point? {
+  // As far out as a tile can reach, it moves a position by half a step and half a row at most.
+  spec is_in_reach = position.x.abs() <= 2e9 and position.y.abs() <= 2e9
+  claim if is_in_reach {
+    result is some(point)
+      and (@position(point).x - position.x).abs() <= 0.5001
+      and (@position(point).y - position.y).abs() <= 0.5001 * @row_height
+  } by {
+    cases self
+  }
+
   row = (position.y / @row_height).round()
   column = (position.x - F64(@lean) * row / 2.0).round()
-  Point { x: try column.to_int(), y: try row.to_int() }
+  prove if is_in_reach { row.abs() <= 3e9 and column.abs() <= 4e9 } by { cases self }
+  prove if is_in_reach {
+    (column + F64(@lean) * row / 2.0 - position.x).abs() <= 0.50005
+  } by {
+    cases self
+  }
+
+  snapped = Point { x: try column.to_int(), y: try row.to_int() }
+  prove if is_in_reach { F64(snapped.x) == column and F64(snapped.y) == row }
+  prove if is_in_reach { (@position(snapped).x - position.x).abs() <= 0.5001 } by {
+    column_is_close(self, position.x, column, row, snapped)
+  }
+
+  snapped
+}
+
+proof fn column_is_close(grid: Grid, x: F64, column: F64, row: F64, point: Point) {
+  require x.abs() <= 2e9, row.abs() <= 3e9, column.abs() <= 4e9
+  require F64(point.x) == column, F64(point.y) == row
+  require (column + F64(grid.lean) * row / 2.0 - x).abs() <= 0.50005
+  claim (grid.position(point).x - x).abs() <= 0.5001 by { cases grid }
 }
 
 // The same transform in the plane, in the order that SVG's matrix() and a canvas take.

@@ -15,7 +15,7 @@ import ./placements {
   is_drawn_in, is_genuine, is_sound, lists, may_show, share_an_edge, view_of,
 }
 import ./scheme { Scheme }
-import ./zigzag { Repeats, Zigzag }
+import ./zigzag { Repeats, Zigzag, zigzagged }
 
 // The edges run counterclockwise. Each lists its points from one corner to the next, with both
 // corners. The points between those are its bends.
@@ -279,6 +279,10 @@ pub fn Tile.zigzag(
   max_points: Size = 1_000_000,
 ) fails Refusal {
   claim if fails { identical(self, old self) }
+  claim if succeeds { changes_only_pair(old self, self, edge) }
+  claim if succeeds {
+    @edges[edge] == zigzagged((old @edges)[edge], @grid(), rule, repeats, rounds)
+  }
 
   path = @path(edge)
   growth = rule.growth(repeats, rounds) else fail :too_many_points(max_points)

@@ -1,5 +1,7 @@
 // Rules that replace a straight segment with a zigzag.
 
+part zigzag_rules
+
 import ./lattice { Grid, Point, Position }
 
 // A place beside a segment, in fractions of its length: `along` it from its start, and `out` from
@@ -54,19 +56,36 @@ internal fn Zigzag.applied(
   repeats: Repeats,
   rounds: Size,
 ) -> List<Point>? {
+  proved require path.size >= 2
+  claim if result is some(drawn) { drawn == zigzagged(path, grid, self, repeats, rounds) }
+
   if @does_nothing(rounds) { return copy path }
   cuts = List.filled_by(repeats - 1, cut => Offset { along: F64(cut + 1) / F64(repeats), out: 0.0 })
   var points = try with_bends(path, grid, cuts)
-  for _ in 0..rounds { points = try with_bends(points, grid, @bends) }
+  prove identical(cuts, even_cuts(repeats))
+  for round in 0..rounds {
+    invariant points == after_rounds(bent(path, grid, cuts), grid, @bends, round)
+
+    points = try with_bends(points, grid, @bends)
+  }
+
   points
 }
 
 fn with_bends(path: [Point], grid: Grid, bends: [Offset]) -> List<Point>? {
+  claim if result is some(drawn) { drawn == bent(path, grid, bends) }
+
   var points: List<Point> = [path[0]]
   for index in 1..path.size {
+    invariant points == bent(path[..index], grid, bends)
+
     (from, to) = (grid.position(path[index - 1]), grid.position(path[index]))
     (run, rise) = (to.x - from.x, to.y - from.y)
-    for bend in bends {
+    for at, bend in bends {
+      invariant points
+        == bent(path[..index], grid, bends)
+          + bends_between(path[index - 1], path[index], grid, bends[..at])
+
       // An outline runs counterclockwise, so the outside is on its right.
       x = from.x + bend.along * run + bend.out * rise
       y = from.y + bend.along * rise - bend.out * run

@@ -1,0 +1,60 @@
+// What a zigzag draws, as its claims state it.
+
+part of zigzag
+
+pub spec fn zigzagged(
+  path: [Point],
+  grid: Grid,
+  rule: Zigzag,
+  repeats: Repeats,
+  rounds: Int,
+) -> [Point] {
+  claim keeps_ends(path, result)
+
+  if rounds == 0 or rule.bends.size == 0 { return path }
+  after_rounds(bent(path, grid, even_cuts(repeats)), grid, rule.bends, rounds)
+}
+
+spec fn even_cuts(repeats: Repeats) -> [Offset] {
+  range_list(1, repeats).map(cut => Offset { along: F64(cut) / F64(repeats), out: 0.0 })
+}
+
+spec fn after_rounds(path: [Point], grid: Grid, bends: [Offset], rounds: Int) -> [Point] {
+  claim keeps_ends(path, result)
+
+  if rounds <= 0 {
+    path
+  } else {
+    bent(after_rounds(path, grid, bends, rounds - 1), grid, bends)
+  }
+}
+
+// Every point stays, and each segment gets the bends, in order.
+spec fn bent(path: [Point], grid: Grid, bends: [Offset]) -> [Point] {
+  claim keeps_ends(path, result)
+
+  last = path.size - 1
+  if last < 1 { return path }
+  bent(path[..last], grid, bends)
+    + bends_between(path[last - 1], path[last], grid, bends)
+    + [path[last]]
+}
+
+// A zigzag is refused if a bend can't be snapped, so it doesn't matter what stands in for one.
+spec fn bends_between(from: Point, to: Point, grid: Grid, bends: [Offset]) -> [Point] {
+  bends.map(bend => grid.snap(beside(grid.position(from), grid.position(to), bend)) else from)
+}
+
+spec fn beside(from: Position, to: Position, offset: Offset) -> Position {
+  Position {
+    x: from.x + offset.along * (to.x - from.x) + offset.out * (to.y - from.y),
+    y: from.y + offset.along * (to.y - from.y) - offset.out * (to.x - from.x),
+  }
+}
+
+spec fn keeps_ends(before: [Point], after: [Point]) -> Bool {
+  before.size == 0
+    or (after.size >= before.size
+      and after[0] == before[0]
+      and after[after.size - 1] == before[before.size - 1])
+}
