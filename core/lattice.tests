@@ -31,3 +31,12 @@ test "a sixth of a turn on the triangular grid is 60 degrees in the plane" {
     expect (matrix[index] - expected).abs() < 1e-12
   }
 }
+
+test "a matrix moves a position as its transform moves the point" (x: i16, y: i16) {
+  grid = each(Grid.all)
+  transform = each(identity, sixth_turn, flip, flip.after(sixth_turn)).slid(70, -30)
+  [a, b, c, d, e, f] = grid.matrix(transform)
+  (from, to) = (grid.position(at(x, y)), grid.position(transform.apply(at(x, y))))
+  expect (a * from.x + c * from.y + e - to.x).abs() < 1e-9
+  expect (b * from.x + d * from.y + f - to.y).abs() < 1e-9
+}
