@@ -1,5 +1,5 @@
-import interlock { Point, Scheme, Tile, Transform }
-import ./helpers { at, id, mangled }
+import interlock { Point, Scheme, Tile }
+import ./helpers { at, id, mangled, moves_between }
 
 test "a sliding square's corners all move together, and its bends stay" {
   var tile = Tile(:square_slide)
@@ -58,15 +58,4 @@ test "a dragged corner takes just its own copies along, and leaves every bend" {
 
 fn is_center_of_a_turn(scheme: Scheme, point: Point) -> Bool {
   moves_between(scheme, point, point).size > 1
-}
-
-// The moves of the pattern that take one point to another. This goes by the wallpaper group, and
-// not by the links.
-fn moves_between(scheme: Scheme, from: Point, to: Point) -> List<Transform> {
-  (width, height) = (scheme.cell.0 * 10_000, scheme.cell.1 * 10_000)
-  scheme.symmetry.aspects(width, height).filter_map(aspect => {
-    image = aspect.apply(from)
-    (x, y) = (to.x - image.x, to.y - image.y)
-    if x % width == 0 and y % height == 0 { aspect.slid(x, y) } else { none }
-  })
 }

@@ -1,4 +1,4 @@
-import interlock { Point, PointId, Scheme, Tile }
+import interlock { Point, PointId, Scheme, Tile, Transform }
 import random
 
 // A point, in thousands of steps. A starting tile is about 120 of those across.
@@ -37,4 +37,18 @@ pub fn mangled(scheme: Scheme, seed: u64) -> Tile {
   }
 
   tile
+}
+
+// The width and height of one repeat, in steps.
+pub fn cell_of(scheme: Scheme) -> (Int, Int) { (scheme.cell.0 * 10_000, scheme.cell.1 * 10_000) }
+
+// The moves of the pattern that take one point to another. This goes by the wallpaper group, and
+// not by the links.
+pub fn moves_between(scheme: Scheme, from: Point, to: Point) -> List<Transform> {
+  (width, height) = cell_of(scheme)
+  scheme.symmetry.aspects(width, height).filter_map(aspect => {
+    image = aspect.apply(from)
+    (x, y) = (to.x - image.x, to.y - image.y)
+    if x % width == 0 and y % height == 0 { aspect.slid(x, y) } else { none }
+  })
 }
