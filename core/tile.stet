@@ -1,12 +1,12 @@
 // A tile, and the edits that reshape it. Each edit works on a copy of the edges, which replaces
 // them only if its outline is sound.
 
-part tile_rules
+part area, tile_rules
 
 import ./cell { Address }
 import ./coloring { ColorCount }
 import ./corners { are_linked, ends_match, with_corner_at }
-import ./lattice { Grid, Point, Position, flips, maps }
+import ./lattice { Grid, Point, Position, Transform, flips, maps }
 import ./layout { Link, is_paired, layout_of }
 import ./outline { Contact, find_contact, following, is_in_range, is_simple, max_coordinate }
 import ./picking { PointId, nearest_point, nearest_segment }
