@@ -1,7 +1,7 @@
 // What follows from a scheme: its starting corners, which edges are partners, and its coloring.
 // All of it is worked out when the package is built.
 
-import ./cell { Cell }
+import ./cell { Cell, keeps_pattern }
 import ./coloring { Coloring, find_coloring, keeps_apart }
 import ./lattice { Grid, Point, Transform, composes, flips, identity }
 import ./outline { following }
@@ -24,6 +24,7 @@ pub type Layout {
   pub readonly coloring: Coloring,
 }
   claim @links.size >= 3 and every edge in 0..@links.size { is_paired(@links, edge) }
+  claim every link in @links { keeps_pattern(@cell, link.transform) }
   claim keeps_apart(@coloring, @cell, @links.map(link => link.transform))
 
 // Whether an edge and another one name each other as partners, by links that undo each other.
@@ -46,6 +47,10 @@ fn work_out(scheme: Scheme) -> Layout {
   corners = with_pivots(cell, scheme.shape.map(((x, y)) => Point { x: x * scale, y: y * scale }))
   links = List.filled_by(corners.size, edge => find_link(cell, corners, edge))
   check_pairs(links)
+  if not links.all(link => cell.is_kept_by(link.transform)) {
+    panic("a scheme's link leads out of its pattern")
+  }
+
   coloring =
     find_coloring(cell, links.map(link => link.transform)) else panic("a scheme has no coloring")
   Layout { grid: scheme.grid, cell, corners, links, coloring }

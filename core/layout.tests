@@ -60,3 +60,13 @@ test "a cell's tiles have just its area, and run counterclockwise" {
 
   expect twice_area * layout.cell.aspects.size == 2 * layout.cell.width * layout.cell.height
 }
+
+test "a link keeps the pattern, but not if it's a step off or goes nowhere" {
+  layout = layout_of(each(Scheme.all))
+  expect not layout.cell.is_kept_by(identity)
+  for link in layout.links {
+    expect layout.cell.is_kept_by(link.transform)
+    expect not layout.cell.is_kept_by(link.transform.slid(1, 0))
+    expect not layout.cell.is_kept_by(link.transform.slid(0, 1))
+  }
+}

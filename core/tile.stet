@@ -3,7 +3,7 @@
 
 part area, tile_rules
 
-import ./cell { Address }
+import ./cell { Address, Site, placed, site_across }
 import ./coloring { ColorCount }
 import ./corners { are_linked, ends_match, with_corner_at }
 import ./lattice { Grid, Point, Position, Transform, flips, maps }

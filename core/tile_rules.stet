@@ -164,3 +164,28 @@ pub proof fn no_drawn_copy_is_missing(
     )
   }
 }
+
+// Anywhere in the plane, each edge of a copy has another copy against it, from end to end.
+pub proof fn no_edge_is_left_open(tile: Tile, site: Site, edge: Int) {
+  require 0 <= site.aspect < layout_of(tile.scheme).cell.aspects.size, 0 <= edge < tile.edges.size
+  claim any other: Site { lies_against(tile, site, edge, other) }
+
+  layout = layout_of(tile.scheme)
+  link = layout.links[layout.links[edge].partner]
+  prove is_copy(tile.edges[layout.links[edge].partner], link, tile.edges[edge])
+  prove lies_against(tile, site, edge, site_across(layout.cell, site, link.transform))
+}
+
+// The other copy has its partner edge on the same points. They run opposite ways unless just one
+// copy is a mirror image, and so the two are on opposite sides.
+spec fn lies_against(tile: Tile, site: Site, edge: Int, other: Site) -> Bool {
+  layout = layout_of(tile.scheme)
+  own = layout.cell.aspects.get(site.aspect) else return false
+  first = layout.cell.aspects.get(other.aspect) else return false
+  path = tile.edges.get(edge) else return false
+  partner = tile.edges[layout.links[edge].partner]
+  other != site and partner.size == path.size and every index, point in partner {
+    facing = if flips(own) == flips(first) { path.size - 1 - index } else { index }
+    placed(layout.cell, other, point) == placed(layout.cell, site, path[facing])
+  }
+}
