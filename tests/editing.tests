@@ -1,6 +1,6 @@
-import interlock { Point, Scheme, Tile }
+import interlock { Point, PointId, Scheme, Tile }
 import random
-import ./helpers { at, edit_at_random, id, twice_area }
+import ./helpers { at, edit_at_random, id, moves_between, twice_area }
 
 test "a bump on one side of a sliding square is a dent in the other" {
   var tile = Tile(:square_slide)
@@ -58,6 +58,13 @@ test "removing a point is refused if the shortcut would cross the outline" {
   expect tile == before
 }
 
+test "a dragged point may jump over another part of the outline" {
+  var tile = Tile(:square_slide)
+  tile.set_bends(0, [at(60, -10), at(60, -40), at(50, -20), at(60, -80), at(110, -90)])
+  tile.move_point(id(0, 3), at(70, -20))
+  expect tile.edges[0][3] == at(70, -20)
+}
+
 test "an edit of what isn't there is refused" {
   var tile = Tile(:square_slide)
   expect tile.set_bends(each(-1, 4), []) fails :no_such_edge
@@ -91,4 +98,62 @@ test "through any edits, partners match, the area stays, and a refusal changes n
   }
 
   expect refused > 20 and tile.outline().size > 20
+}
+
+type Edit = add | drag | remove
+
+fn apply(edit tile: Tile, kind: Edit, spot: PointId, to: Point) {
+  match kind {
+    :add => tile.add_point(spot, to)
+    :drag => tile.move_point(spot, to)
+    :remove => tile.remove_point(spot)
+  }
+}
+
+// The model makes an edit on bare lists, and it's sound if they load as a tile.
+fn modeled(tile: Tile, kind: Edit, spot: PointId, to: Point) -> Tile? {
+  var edges = copy tile.edges
+  PointId { edge, index } = spot
+  is_corner = index == 0 or (kind is not :add and index == edges[edge].size - 1)
+  if is_corner {
+    if kind is not :drag { return none }
+    corners = Tile(tile.scheme).outline()
+    dragged = corners[if index == 0 { edge } else { (edge + 1) % edges.size }]
+    for other, corner in corners {
+      for move in moves_between(tile.scheme, dragged, corner) {
+        edges[other][0] = move.apply(to)
+        edit previous = edges[(other - 1).floor_mod(corners.size)]
+        previous[previous.size - 1] = move.apply(to)
+      }
+    }
+  } else {
+    if kind is not :add { _ = edges[edge].remove(index) }
+    if kind is not :remove { edges[edge].insert(index, to) }
+    link = tile.links()[edge]
+    copies = edges[edge].map(point => link.transform.apply(point))
+    edges[link.partner] = if link.transform.is_flip() { copies } else { copies.reversed() }
+  }
+
+  Tile.from_edges(tile.scheme, edges) catch _ { return none }
+}
+
+test "an edit is accepted just when it leaves a sound tile, and makes that tile" {
+  var tile = Tile(each(Scheme.all)), rng = random.new(4), accepted = 0
+  for _ in 0..200 {
+    (kind, edge) = (Edit.all[rng.below(3)], rng.below(tile.edges.size))
+    spot = id(edge, rng.below(tile.edges[edge].size))
+    from = tile.edges[edge][spot.index]
+    step = if rng.below(4) == 0 { 90_000 } else { 10_000 }
+    to = Point { x: from.x + (rng.below(9) - 4) * step, y: from.y + (rng.below(9) - 4) * step }
+
+    if modeled(tile, kind, spot, to) is some(expected) {
+      apply(edit tile, kind, spot, to)
+      expect tile == expected
+      accepted += 1
+    } else {
+      expect apply(edit tile, kind, spot, to) fails _
+    }
+  }
+
+  expect 10 < accepted < 190
 }

@@ -97,6 +97,13 @@ test "a zigzag is refused if it crosses the outline, or is finer than the lattic
   expect tile == before
 }
 
+test "only the last round's outline has to be sound" {
+  var tile = Tile(:square_slide)
+  tile.set_bends(1, [at(120, 50), at(97, 10), at(110, 70)])
+  expect tile.zigzag(0, Zigzag.lightning(), rounds: 1) fails :touches_itself(_)
+  expect tile.zigzag(0, Zigzag.lightning(), rounds: 2) succeeds
+}
+
 test "a rule with a wild number is refused" {
   var tile = Tile(:square_slide)
   expect tile.zigzag(
@@ -114,6 +121,16 @@ test "max_points counts the whole outline" {
   expect tile.zigzag(0, rule, rounds: 2, max_points: each(0, 129)) fails :too_many_points(_)
   tile.zigzag(0, rule, rounds: 2, max_points: 130)
   expect tile.outline().size == 130
+}
+
+test "max_points is exact with repeats, and with bends already on the edges" {
+  var tile = Tile(:square_slide)
+  tile.set_bends(0, [at(60, -5)])
+  tile.set_bends(1, [at(125, 40), at(115, 80)])
+  rule = Zigzag.lightning()
+  expect tile.zigzag(0, rule, repeats: 3, rounds: 2, max_points: 113) fails :too_many_points(113)
+  tile.zigzag(0, rule, repeats: 3, rounds: 2, max_points: 114)
+  expect tile.outline().size == 114
 }
 
 test "no rounds, or a rule with no bends, changes nothing" {
