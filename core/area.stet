@@ -67,9 +67,6 @@ proof fn cross_of_copies(transform: Transform, a: Point, b: Point, new_a: Point,
   require maps(transform, a, new_a), maps(transform, b, new_b), area_factor(transform).abs() == 1
   claim cross(new_a, new_b) - cross(transform.shift, new_b) + cross(transform.shift, new_a)
     == if flips(transform) { -cross(a, b) } else { cross(a, b) }
-
-  prove cross(new_a, new_b) - cross(transform.shift, new_b) + cross(transform.shift, new_a)
-    == area_factor(transform) * cross(a, b)
 }
 
 proof fn swept_from_the_front(path: [Point], first: Int, last: Int) {

@@ -27,17 +27,11 @@ pub fn with_corner_at(corners: [Point], links: [Link], corner: Size, to: Point) 
   // This visits the tiles around the corner in turn. Each has one of our corners there, and we
   // leave it by the edge that we didn't come in by.
   for step in 0..corners.size {
-    invariant at < corners.size and leads_to(links, corner, at, step)
-    invariant every other in 0..corners.size {
-      moved[other] == corners[other] or are_linked(links, corner, other)
-    }
-
     link = links[if is_start { at } else if at == 0 { corners.size - 1 } else { at - 1 }]
     lands_on_start = is_start == link.transform.is_flip()
     next = if lands_on_start { link.partner } else { following(link.partner, corners.size) }
     if next == corner { break }
     moved[next] = link.transform.apply(moved[at])
-    prove lays_on(links, at, next)
     prove leads_to(links, corner, next, step + 1)
     at = next
     is_start = not lands_on_start

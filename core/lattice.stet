@@ -125,7 +125,7 @@ proof fn column_is_close(grid: Grid, x: F64, column: F64, row: F64, point: Point
   require x.abs() <= 2e9, row.abs() <= 3e9, column.abs() <= 4e9
   require F64(point.x) == column, F64(point.y) == row
   require (column + F64(grid.lean) * row / 2.0 - x).abs() <= 0.50005
-  claim (grid.position(point).x - x).abs() <= 0.5001 by { cases grid }
+  claim (grid.position(point).x - x).abs() <= 0.5001
 }
 
 // The same transform in the plane, in the order that SVG's matrix() and a canvas take.

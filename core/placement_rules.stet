@@ -145,6 +145,7 @@ pub proof fn drawn_copy_may_show(
     rows_keep_order(layout.grid, lowest, window.y + window.height, view.top)
   }
 
+  // Each extreme is the point that `may_show` needs for one side of the view.
   copy_reaches(layout, outline, placement, leftmost, view)
   copy_reaches(layout, outline, placement, lowest, view)
   copy_reaches(layout, outline, placement, rightmost, view)

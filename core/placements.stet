@@ -81,8 +81,6 @@ pub fn covering(layout: Layout, outline: [Point], view: Bounds, max_tiles: Size)
 
   var placements = List<Placement>()
   for aspect in 0..layout.cell.aspects.size {
-    invariant is_in_order(placements) and every done in placements { done.address.aspect < aspect }
-
     reach = upright_reach(layout.grid, layout.cell.aspects[aspect], outline)
     add_aspect(edit placements, layout, aspect, reach, view, max_tiles)
   }
@@ -135,7 +133,6 @@ fn add_aspect(
     )
     if end - first > max_tiles - placements.size { fail :too_many_tiles(max_tiles) }
     for column in first..end {
-      invariant is_in_order(placements)
       invariant every done in placements {
         comes_before(done.address, Address { aspect, column, row })
       }

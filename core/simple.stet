@@ -78,6 +78,8 @@ pub proof fn never_meets_itself(outline: [Point], early: Int, late: Int, s: Int,
     between(b.from.x, b.to.x, t, n)
     between(b.from.y, b.to.y, t, n)
     prove boxes_meet(a, b)
+
+    // Each straddles the other's line, and if they're joined, one folds back along the other.
     meeting_straddles(a, s, b, t, n)
     meeting_straddles(b, t, a, s, n)
     if a.to == b.from { meeting_folds(a, s, b, t, n) }
