@@ -73,16 +73,31 @@ An edit that can't be made fails with a `Refusal`. `:touches_itself` holds two s
 | Flips in two directions | `_double_flip` | square, pentagon, hexagon |
 
 ## What's proved
+**Tiles**
 - In every tile, each edge's partner is its exact copy under the edge's link, point for point. For a bend, that follows from how the edit is made. For a dragged corner or a loaded tile, it's checked on every call.
-- Every tile's outline is closed, and never touches or crosses itself. That's checked on every edit, and the check is proved to miss nothing.
-- A refused edit leaves the tile as it was.
-- An accepted `add_point`, `remove_point` or `set_bends` gives the edge just the points that were asked for, and `set_bends` changes no other edge but its partner. An accepted `move_point` puts the point where it was asked to.
-- Two placements that meet along partner edges never have the same color, anywhere in the plane. That rests on a check of one repeat of each scheme, which is made when the package is built.
-- When `placements` succeeds, it leaves out no copy whose bounding box meets the window. Rounding the window out to the lattice is only tested.
+- Every tile's outline is closed, stays in range, and never touches or crosses itself. That's checked on every edit, and the check is proved to miss nothing.
+- All tiles of a scheme have the same area, and run the same way round, however they were edited or loaded.
+- `from_edges` keeps the scheme and edges that it's given, and never refuses a tile's own.
+
+**Edits**
+- A refused edit leaves the tile as it was, and no edit changes the scheme.
+- An accepted `add_point`, `remove_point`, `set_bends` or drag of a bend gives the edge just the points that were asked for, and changes no other edge but its partner.
+- An accepted drag of a corner puts it where it was asked to. Every bend stays, and so does every corner that no chain of links ties to it.
+- An accepted `zigzag` gives each segment the rule's bends, in order, for each repeat and round, and changes no other edge but its partner. Each bend is snapped to the lattice, which moves one that's in range by no more than 0.5001 of a step or a row. This takes `grid.position` as right, which is only tested.
+- `set_bends` is refused only if there's no such edge, or the new outline would be out of range or fail the outline check.
+
+**Copies**
+- Anywhere in the plane, each edge of a copy has another copy's partner edge against it, point for point, from the other side. Two placements that meet in that way never have the same color. Both rest on checks of one repeat of each scheme, which are made when the package is built.
+- Colors are below `color_count()`, and are the same again after that many of the pattern's repeats, along either axis.
+- When `placements` succeeds, it lists no address twice, and leaves out no copy whose bounding box meets the window. Within 2^48 steps of the origin, that's proved of the positions that `grid.position` gives, rounding and all. Farther out, it's proved of the window once its sides are rounded outward to the lattice, and that floats lose nothing on the way is only tested.
+- A window is refused as `:bad_window` just when its size is negative, or a side isn't a number within 2^52.
 
 ## What's only tested
-- Copies cover the plane with no gap or overlap, and any two that share a segment differ in color. Both are tested on all 28 schemes, after random edits.
-- Each scheme's links are rigid moves that match its Heesch symbol. Its colors repeat, and are as few as will do.
-- A sound edit or window isn't refused, and only the corners that the pattern turns about are pinned. The outline check is compared with a slow walk along the outline.
-- The shapes of zigzags, picking, and conversions to and from the plane.
-- Nothing overflows within the limits. That's also checked as it runs, so an overflow would panic and not give a wrong answer.
+- Copies cover the plane with no gap or overlap. That should follow from the sound outline, the matched edges and the fixed area, but that last step isn't proved. It's tested on all 28 schemes, by area and at sampled spots: after small edits, after corners are dragged up to 25 tiles away, and on loaded edges that no edit made.
+- Any two copies that share a segment differ in color, since they only meet along partner edges.
+- Each scheme starts as the shape that it's named for, and its links are rigid moves that match its Heesch symbol. Its colors are as few as will do.
+- The outline check raises no false alarm. It's compared with a slow walk along the outline.
+- Edits other than `set_bends` aren't refused when they're sound, and only the corners that the pattern turns about are pinned. Adding, dragging and removing are compared with a model.
+- `max_points` and `max_tiles` are exact, and no placement is far from its window.
+- The ready-made zigzags' shapes, picking, `position`, `matrix` and `inverse`. Zigzags and picking are compared with separate formulas, on all 28 schemes.
+- Nothing overflows within the limits. That's also checked as it runs, so an overflow would panic and not give a wrong answer. The proofs are about calls that don't panic.
