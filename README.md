@@ -93,7 +93,7 @@ An edit that can't be made fails with a `Refusal`. `:touches_itself` holds two s
 - A window is refused as `:bad_window` just when its size is negative, or a side isn't a number within 2^52.
 
 ## What's only tested
-- Copies cover the plane with no gap or overlap. That should follow from the sound outline, the matched edges and the fixed area, but that last step isn't proved. It's tested on all 28 schemes, by area and at sampled spots: after small edits, after corners are dragged up to 25 tiles away, and on loaded edges that no edit made.
+- Copies cover the plane with no gap or overlap. That should follow from the sound outline, the matched edges and the fixed area, but that last step isn't proved. It's tested on all 28 schemes, by area and at sampled spots: after small edits, after any corners that aren't pinned are dragged up to 25 tiles away, and on loaded edges that no edit made.
 - Any two copies that share a segment differ in color, since they only meet along partner edges.
 - Each scheme starts as the shape that it's named for, and its links are rigid moves that match its Heesch symbol. Its colors are as few as will do.
 - The outline check raises no false alarm. It's compared with a slow walk along the outline.
