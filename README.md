@@ -76,6 +76,7 @@ An edit that can't be made fails with a `Refusal`. `:touches_itself` holds two s
 **Tiles**
 - In every tile, each edge's partner is its exact copy under the edge's link, point for point. For a bend, that follows from how the edit is made. For a dragged corner or a loaded tile, it's checked on every call.
 - Every tile's outline is closed, stays in range, and never touches or crosses itself. That's checked on every edit, and the check is proved to miss nothing.
+- The outline check raises no false alarm. The two segments that it names are in the outline that it was given, and share a place other than their joint.
 - All tiles of a scheme have the same area, and run the same way round, however they were edited or loaded.
 - `from_edges` keeps the scheme and edges that it's given, and never refuses a tile's own.
 
@@ -96,7 +97,6 @@ An edit that can't be made fails with a `Refusal`. `:touches_itself` holds two s
 - Copies cover the plane with no gap or overlap. That should follow from the sound outline, the matched edges and the fixed area, but that last step isn't proved. It's tested on all 28 schemes, by area and at sampled spots: after small edits, after any corners that aren't pinned are dragged up to 25 tiles away, and on loaded edges that no edit made.
 - Any two copies that share a segment differ in color, since they only meet along partner edges.
 - Each scheme starts as the shape that it's named for, and its links are rigid moves that match its Heesch symbol. Its colors are as few as will do.
-- The outline check raises no false alarm. It's compared with a slow walk along the outline.
 - Edits other than `set_bends` aren't refused when they're sound, and only the corners that the pattern turns about are pinned. Adding, dragging and removing are compared with a model.
 - `max_points` and `max_tiles` are exact, and no placement is far from its window.
 - The ready-made zigzags' shapes, picking, `position`, `matrix` and `inverse`. Zigzags and picking are compared with separate formulas, on all 28 schemes.

@@ -1,6 +1,6 @@
 // Finds where a closed outline touches or crosses itself, in exact arithmetic.
 
-part simple
+part meeting, simple
 
 import ./lattice { Point }
 
@@ -75,6 +75,7 @@ pub data Contact { first: Segment, second: Segment }
 pub fn find_contact(outline: [Point]) -> Contact? {
   require outline.size >= 3, outline.all(is_in_range)
   claim (result is none) == is_simple(outline)
+  claim if result is some(contact) { is_real(outline, contact) }
 
   segments = List.filled_by(outline.size, index => {
     Segment { from: outline[index], to: outline[following(index, outline.size)] }
@@ -83,6 +84,7 @@ pub fn find_contact(outline: [Point]) -> Contact? {
   prove segments == segments_of(outline)
   everything: List<Size> = List.filled_by(segments.size, index => index)
   (early, late) = try find_clash(segments, 0, segments.size, everything)
+  proof clash_is_real(outline, early, late)
   Contact { first: segments[early], second: segments[late] }
 }
 

@@ -70,21 +70,46 @@ pub proof fn never_meets_itself(outline: [Point], early: Int, late: Int, s: Int,
   claim not same_place(segments_of(outline)[early], s, segments_of(outline)[late], t, n)
 
   spec segments = segments_of(outline)
-  (a, b) = (segments[early], segments[late])
-  if same_place(a, s, b, t, n) {
-    // The place is in both segments' boxes.
-    between(a.from.x, a.to.x, s, n)
-    between(a.from.y, a.to.y, s, n)
-    between(b.from.x, b.to.x, t, n)
-    between(b.from.y, b.to.y, t, n)
-    prove boxes_meet(a, b)
-
-    // Each straddles the other's line, and if they're joined, one folds back along the other.
-    meeting_straddles(a, s, b, t, n)
-    meeting_straddles(b, t, a, s, n)
-    if a.to == b.from { meeting_folds(a, s, b, t, n) }
-    if b.to == a.from { meeting_folds(b, t, a, s, n) }
+  if same_place(segments[early], s, segments[late], t, n) {
+    meeting_is_at_joint(segments, early, late, s, t, n)
   }
+}
+
+// Each segment ends where the next one starts.
+spec fn is_ring(segments: [Segment]) -> Bool {
+  segments.size >= 3
+    and segments[segments.size - 1].to == segments[0].from
+    and every index in 1..segments.size { segments[index - 1].to == segments[index].from }
+}
+
+// Whether `s` and `t` only name the end of one segment and the start of the next.
+spec fn is_joint(count: Int, early: Int, late: Int, s: Int, t: Int, n: Int) -> Bool {
+  (late == early + 1 and s == n and t == 0)
+    or (early == 0 and late == count - 1 and s == 0 and t == n)
+}
+
+proof fn meeting_is_at_joint(segments: [Segment], early: Int, late: Int, s: Int, t: Int, n: Int) {
+  require is_ring(segments), 0 <= early < late < segments.size, not clashes(segments, early, late)
+  require meet_at(segments[early], s, segments[late], t, n)
+  claim is_joint(segments.size, early, late, s, t, n)
+
+  // The place is in both segments' boxes.
+  (a, b) = (segments[early], segments[late])
+  between(a.from.x, a.to.x, s, n)
+  between(a.from.y, a.to.y, s, n)
+  between(b.from.x, b.to.x, t, n)
+  between(b.from.y, b.to.y, t, n)
+  prove boxes_meet(a, b)
+
+  // Each straddles the other's line. If they're joined somewhere else, one folds back.
+  meeting_straddles(a, s, b, t, n)
+  meeting_straddles(b, t, a, s, n)
+  if a.to == b.from { meeting_folds(a, s, b, t, n) }
+  if b.to == a.from { meeting_folds(b, t, a, s, n) }
+}
+
+spec fn meet_at(a: Segment, s: Int, b: Segment, t: Int, n: Int) -> Bool {
+  n > 0 and 0 <= s <= n and 0 <= t <= n and same_place(a, s, b, t, n)
 }
 
 spec fn same_place(a: Segment, s: Int, b: Segment, t: Int, n: Int) -> Bool {
@@ -93,26 +118,27 @@ spec fn same_place(a: Segment, s: Int, b: Segment, t: Int, n: Int) -> Bool {
 }
 
 proof fn between(from: Int, to: Int, s: Int, n: Int) {
-  require 0 <= s < n
+  require 0 <= s <= n
   claim n * min(from, to) <= (n - s) * from + s * to <= n * max(from, to)
 }
 
 proof fn meeting_straddles(a: Segment, s: Int, b: Segment, t: Int, n: Int) {
-  require 0 <= t < n, same_place(a, s, b, t, n)
+  require meet_at(a, s, b, t, n)
   claim straddles(a, b)
 
   prove (n - t) * turn(a, b.from) + t * turn(a, b.to) == 0
 }
 
 proof fn meeting_folds(a: Segment, s: Int, b: Segment, t: Int, n: Int) {
-  require 0 <= s < n, 0 <= t < n, a.to == b.from, same_place(a, s, b, t, n)
-  claim folds(a, b)
+  require a.to == b.from, meet_at(a, s, b, t, n)
+  claim folds(a, b) or (s == n and t == 0)
 
+  if s == n and t == 0 { return }
   opposed(a.to.x - a.from.x, a.to.y - a.from.y, b.to.x - a.to.x, b.to.y - a.to.y, n - s, t)
 }
 
 // If some of (x, y) is canceled by some of (u, v), they point opposite ways along one line.
 proof fn opposed(x: Int, y: Int, u: Int, v: Int, k: Int, t: Int) {
-  require k > 0, t >= 0, k * x + t * u == 0, k * y + t * v == 0
+  require k >= 0, t >= 0, k + t > 0, k * x + t * u == 0, k * y + t * v == 0
   claim x * v == y * u and x * u + y * v <= 0
 }

@@ -8,7 +8,9 @@ import ./coloring { ColorCount }
 import ./corners { are_linked, ends_match, with_corner_at }
 import ./lattice { Grid, Point, Position, Transform, flips, maps }
 import ./layout { Link, is_paired, layout_of }
-import ./outline { Contact, find_contact, following, is_in_range, is_simple, max_coordinate }
+import ./outline {
+  Contact, find_contact, following, is_in_range, is_real, is_simple, max_coordinate,
+}
 import ./picking { PointId, nearest_point, nearest_segment }
 import ./placements {
   Extremes, Placement, Window, WindowError, colors_differ, covering, drawn_copy_may_show,
@@ -334,6 +336,7 @@ fn check_outline(edges: [List<Point>]) fails Refusal {
   proved require is_closed(edges)
   claim succeeds == (are_in_range(edges) and is_simple(joined(edges)))
   claim if fails :touches_itself(_) { not is_simple(joined(edges)) }
+  claim if fails :touches_itself(contact) { is_real(joined(edges), contact) }
 
   points = outline_of(edges)
   if not points.all(is_in_range) { fail :out_of_range }
