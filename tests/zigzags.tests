@@ -140,3 +140,10 @@ test "no rounds, or a rule with no bends, changes nothing" {
   tile.zigzag(0, Zigzag { bends: [] }, repeats, rounds: each(0, 1, 1 << 50), max_points: 4)
   expect tile == Tile(:square_slide)
 }
+
+// Every tooth is in every other's bounding box. Trying each pair would go over a test's limit.
+test "a comb of long, slanting teeth is drawn without a long wait" {
+  var tile = Tile(:diamond_flip)
+  tile.zigzag(0, peak(15_000.0), repeats: 30_000)
+  expect tile.outline().size == 120_002
+}
