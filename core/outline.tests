@@ -1,4 +1,6 @@
+import arrays
 import random
+import ./lattice { Transform }
 
 fn points(pairs: [(Int, Int)]) -> List<Point> { pairs.map(((x, y)) => Point { x, y }) }
 fn is_accepted(pairs: [(Int, Int)]) -> Bool { find_contact(points(pairs)) is none }
@@ -78,4 +80,67 @@ test "a single contact is found wherever it is in a long outline" {
 
   comb[4 + 2 * each(0..teeth)].y = 0
   expect find_contact(comb) is not none
+}
+
+// The ways to pack many long segments side by side.
+type Packing = comb | fan | spiral | chevrons
+
+// A simple outline of about `size` points.
+fn packed(packing: Packing, size: Size, edit rng: random.Rng) -> List<Point> {
+  match packing {
+    :comb => teeth(size, 1, edit rng)
+    :fan => teeth(size, 20, edit rng)
+    :spiral => spiral(size / 2, 2) + spiral(size / 2, 0).reversed()
+    :chevrons => chevrons(size / 6)
+  }
+}
+
+// Teeth of uneven lengths, whose tips are `spread` times as far apart as their roots.
+fn teeth(size: Size, spread: Int, edit rng: random.Rng) -> List<Point> {
+  points([(size, -1), (0, -1)]) + List.filled_by(size + 1, x => {
+    if x % 2 == 0 {
+      Point { x, y: 0 }
+    } else {
+      Point { x: spread * x, y: 20 * size + rng.below(10) }
+    }
+  })
+}
+
+fn spiral(size: Size, margin: Int) -> List<Point> {
+  List.filled_by(size, index => {
+    (x, y) = [(-1, -1), (1, -1), (1, 1), (-1, 1)][index % 4]
+    radius = size - index + 10 + margin
+    Point { x: x * radius, y: y * radius }
+  })
+}
+
+fn chevrons(count: Size) -> List<Point> {
+  var outline = points([(-1, 2 * count - 1), (-1, 0)])
+  far = 10 * count
+  for y in 0..2 * count by 2 {
+    outline += points([(0, y), (far, y + far), (2 * far, y)])
+    outline += points([(2 * far, y + 1), (far, y + far + 1), (0, y + 1)])
+  }
+
+  outline
+}
+
+// Turns, flips and stretches an outline, and starts it somewhere else. None of that changes whether
+// it's simple.
+fn skewed(outline: [Point], edit rng: random.Rng) -> List<Point> {
+  loop {
+    [xx, xy, yx, yy] = arrays.map([0; 4], _ => rng.below(9) - 4)
+    if xx * yy == xy * yx { continue }
+    start = rng.below(outline.size)
+    return (outline[start..] + outline[..start]).map(
+      point => Transform { xx, xy, yx, yy }.apply(point)
+    )
+  }
+}
+
+// A check that tried most pairs of segments would go over a test's limit.
+test "a large outline is checked without a long wait, however it's packed" {
+  packing = each(Packing.all)
+  var rng = random.new(u64(10 * Int(packing) + each(1, 2)))
+  expect find_contact(skewed(packed(packing, 100_000, edit rng), edit rng)) is none
 }
