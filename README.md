@@ -53,7 +53,7 @@ An edit that can't be made fails with a `Refusal`. `:touches_itself` holds two s
 
 **Coordinates.** A `Point` is on the tile's lattice, in whole numbers, so copies are exact. Some schemes have a triangular lattice, whose axes are 60 degrees apart. Windows and `Position`s are in the ordinary plane, and `tile.grid()` converts with `position`, `snap` and `matrix`.
 
-**Limits.** A tile's coordinates stay within 1,000,000,000 either way, which is some 8,000 tiles, and a window within 2^52. `zigzag` has a `max_points` and `placements` a `max_tiles`, each a million unless you pass another. An edit of a million-point outline takes about 0.2 s, and a million placements 0.02 s. Long, thin, slanting teeth packed side by side are slower to check: 0.1 s for 2,000 on an edge, and 3 s for 10,000.
+**Limits.** A tile's coordinates stay within 1,000,000,000 either way, which is some 8,000 tiles, and a window within 2^52. `zigzag` has a `max_points` and `placements` a `max_tiles`, each a million unless you pass another. An edit of a million-point outline takes about 0.2 s, and a million placements 0.02 s. Long segments packed side by side, as in a spiral or a slanting comb, are slower to check: about 0.2 s for 40,000 points, and 10 s for a million.
 
 ## Schemes
 `Scheme.all` has Heesch's 28 types, and `scheme.symbol` is his name for one. Each name below begins with a shape, as in `:hexagon_third_turn`.

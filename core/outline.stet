@@ -1,7 +1,8 @@
 // Finds where a closed outline touches or crosses itself, in exact arithmetic.
 
-part meeting, simple
+part meeting, simple, strips
 
+import sorted
 import ./lattice { Point }
 
 // The largest coordinate for which the products below fit in an Int.
@@ -83,28 +84,49 @@ pub fn find_contact(outline: [Point]) -> Contact? {
 
   prove segments == segments_of(outline)
   everything: List<Size> = List.filled_by(segments.size, index => index)
-  (early, late) = try find_clash(segments, 0, segments.size, everything)
+  var budget = box_tests_per_segment * segments.size
+  found = find_clash(segments, 0, segments.size, everything, edit budget) catch OverBudget {} {
+    find_clash_by_strips(segments, everything)
+  }
+
+  (early, late) = try found
   proof clash_is_real(outline, early, late)
   Contact { first: segments[early], second: segments[late] }
 }
 
+// Most outlines need under 100. This many take about as long as a search by strips, which is slower
+// on those, but takes much the same time on any shape.
+const box_tests_per_segment = 500
+
+type OverBudget {}
+
 // Looks for a clash between a segment in start..end and a later one among the candidates.
 //
-// A stretch of an outline stays in a small box, which few other segments enter. So halving the
-// stretch and dropping the candidates outside its box takes about n log n steps in all.
-fn find_clash(segments: [Segment], start: Size, end: Size, candidates: [Size]) -> (Size, Size)? {
+// A stretch of most outlines stays in a small box, which few other segments enter. So halving the
+// stretch and dropping the candidates outside its box takes about n log n steps in all. In a spiral
+// or a slanting comb it would take n squared, so it gives up when it has tested `budget` boxes.
+fn find_clash(
+  segments: [Segment],
+  start: Size,
+  end: Size,
+  candidates: [Size],
+  edit budget: Int,
+) -> (Size, Size)? fails OverBudget {
   proved require start < end <= segments.size, every late in candidates { late < segments.size }
   decreases end - start
   claim terminates
-  claim if result is some((early, late)) {
+  claim if succeeds and result is some((early, late)) {
     early < late < segments.size and clashes(segments, early, late)
   }
 
-  claim if result is none {
+  claim if succeeds and result is none {
     every early in start..end {
       every late in candidates { not clashes(segments, early, late) }
     }
   }
+
+  if candidates.size > budget { fail OverBudget {} }
+  budget -= candidates.size
 
   var bounds = segments[start].bounds()
   for index in start + 1..end {
@@ -126,5 +148,6 @@ fn find_clash(segments: [Segment], start: Size, end: Size, candidates: [Size]) -
   middle = start + (end - start) / 2
 
   // allow(deep-input): each call halves the stretch, so the depth is its logarithm.
-  find_clash(segments, start, middle, near) else find_clash(segments, middle, end, near)
+  find_clash(segments, start, middle, near, edit budget)
+    else find_clash(segments, middle, end, near, edit budget)
 }

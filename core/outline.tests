@@ -144,3 +144,40 @@ test "a large outline is checked without a long wait, however it's packed" {
   var rng = random.new(u64(10 * Int(packing) + each(1, 2)))
   expect find_contact(skewed(packed(packing, 100_000, edit rng), edit rng)) is none
 }
+
+test "a contact is found deep in an outline that's too packed for the boxes" {
+  var rng = random.new(3), outline = packed(each(Packing.all), 3000, edit rng)
+  outline[2500] = outline[2504]
+  expect find_contact(skewed(outline, edit rng)) is not none
+}
+
+// Small nudges in a packed outline make many near misses, and many contacts at just one point.
+test "the strips agree with trying every pair, out to the largest coordinates" {
+  packing = each(Packing.all)
+  var rng = random.new(u64(Int(packing))), outline = packed(packing, 100, edit rng), refused = 0
+  for _ in 0..400 {
+    var nudged = copy outline
+    edit point = nudged[rng.below(nudged.size)]
+    point = Point { x: point.x + rng.below(7) - 3, y: point.y + rng.below(7) - 3 }
+
+    segments = enlarged(skewed(nudged, edit rng))
+    everything: List<Size> = List.filled_by(segments.size, index => index)
+    is_sound = try_every_pair(segments, everything) is none
+    expect (find_clash_by_strips(segments, everything) is none) == is_sound
+    if is_sound { outline = nudged } else { refused += 1 }
+  }
+
+  expect 20 < refused < 380
+}
+
+// An outline's segments, at the largest scale that's in range.
+fn enlarged(outline: [Point]) -> List<Segment> {
+  reach = outline.map(point => max(point.x.abs(), point.y.abs())).max() else panic("it has points")
+  grow = Transform { xx: max_coordinate / reach, xy: 0, yx: 0, yy: max_coordinate / reach }
+  List.filled_by(outline.size, index => {
+    Segment {
+      from: grow.apply(outline[index]),
+      to: grow.apply(outline[(index + 1) % outline.size]),
+    }
+  })
+}

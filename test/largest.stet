@@ -22,8 +22,22 @@ fn main() {
   placements = tile.placements(Window { x: 6e4, y: 6e4, width: 1197e5, height: 1197e5 })
   lap("placements", placements.size, 998_001, edit start)
 
-  // This is the outline check's worst case, since every tooth is in every other's bounding box.
+  // These are the outline check's worst cases, since each tooth is in thousands of bounding boxes.
   var comb = Tile(:diamond_flip)
-  comb.zigzag(0, Zigzag { bends: [Offset { along: 0.5, out: 1000.0 }] }, repeats: 2000)
-  lap("points in a comb of long, slanting teeth", comb.outline().size, 8002, edit start)
+  comb.zigzag(0, Zigzag { bends: [Offset { along: 0.5, out: 20_000.0 }] }, repeats: 40_000)
+  lap("points in a comb of long, slanting teeth", comb.outline().size, 160_002, edit start)
+
+  var brush = Tile(:square_slide)
+  brush.set_bends(0, List.filled_by(5, row_of_teeth).flatten())
+  lap("points in five rows of slanting teeth", brush.outline().size, 999_994, edit start)
+}
+
+// The rows hang under a square's bottom, and run back and forth.
+fn row_of_teeth(row: Int) -> List<Point> {
+  teeth = List.filled_by(99_999, index => {
+    depth = 3001 * (row + 1) + 3000 * (index % 2)
+    Point { x: index + depth, y: -depth }
+  })
+
+  if row % 2 == 0 { teeth } else { teeth.reversed() }
 }
