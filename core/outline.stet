@@ -1,6 +1,6 @@
 // Finds where a closed outline touches or crosses itself, in exact arithmetic.
 
-part meeting, simple, strips
+part meeting, simple, strip_rules, strips
 
 import sorted
 import ./lattice { Point }
