@@ -88,14 +88,14 @@ An edit that can't be made fails with a `Refusal`. `:touches_itself` holds two s
 - `set_bends` is refused only if there's no such edge, or the new outline would be out of range or fail the outline check.
 
 **Copies**
-- Anywhere in the plane, each edge of a copy has another copy's partner edge against it, point for point, from the other side. Two placements that meet in that way never have the same color. Both rest on checks of one repeat of each scheme, which are made when the package is built.
+- Anywhere in the plane, each edge of a copy has another copy's partner edge against it, point for point, from the other side, and the two differ in color. So do any two placements that a link lays side by side. These rest on checks of one repeat of each scheme, which are made when the package is built.
 - Colors are below `color_count()`, and are the same again after that many of the pattern's repeats, along either axis.
 - When `placements` succeeds, it lists no address twice, and leaves out no copy whose bounding box meets the window. Within 2^48 steps of the origin, that's proved of the positions that `grid.position` gives, rounding and all. Farther out, it's proved of the window once its sides are rounded outward to the lattice, and that floats lose nothing on the way is only tested.
 - A window is refused as `:bad_window` just when its size is negative, or a side isn't a number within 2^52.
 
 ## What's only tested
 - Copies cover the plane with no gap or overlap. That should follow from the sound outline, the matched edges and the fixed area, but that last step isn't proved. It's tested on all 28 schemes, by area and at sampled spots: after small edits, after any corners that aren't pinned are dragged up to 25 tiles away, and on loaded edges that no edit made.
-- Any two copies that share a segment differ in color, since they only meet along partner edges.
+- Any two copies that share a segment differ in color, since an edge has only one copy against it.
 - Each scheme starts as the shape that it's named for, and its links are rigid moves that match its Heesch symbol. Its colors are as few as will do.
 - Edits other than `set_bends` aren't refused when they're sound, and only the corners that the pattern turns about are pinned. Adding, dragging and removing are compared with a model.
 - `max_points` and `max_tiles` are exact, and no placement is far from its window.

@@ -1,6 +1,6 @@
 // Colorings that repeat with the pattern, and the search for one that keeps neighbors different.
 
-import ./cell { Address, Cell, is_at }
+import ./cell { Address, Cell, Site, is_at, keeps_pattern, site_across }
 import ./lattice { Transform, composes, turns_compose }
 
 pub type ColorCount = Int where 2 <= it <= 3
@@ -77,6 +77,10 @@ pub spec fn color_at(coloring: Coloring, aspect: Int, column: Int, row: Int) -> 
   (first + column * coloring.per_column + row * coloring.per_row).floor_mod(coloring.count)
 }
 
+pub spec fn color_of(coloring: Coloring, site: Site) -> Int {
+  color_at(coloring, site.aspect, site.column, site.row)
+}
+
 pub spec fn keeps_apart(coloring: Coloring, cell: Cell, moves: [Transform]) -> Bool {
   every aspect in 0..cell.aspects.size {
     every move in moves {
@@ -133,6 +137,23 @@ pub proof fn neighbors_differ(
   prove (right * cell.width).floor_div(cell.width) == right
   prove (up * cell.height).floor_div(cell.height) == up
   slides_keep_differences(coloring, a.aspect, b.aspect, right, up, a.column, a.row)
+}
+
+// The same, of the tile that a move leads to.
+pub proof fn color_changes_across(
+  coloring: Coloring,
+  cell: Cell,
+  moves: [Transform],
+  move: Transform,
+  site: Site,
+) {
+  require keeps_apart(coloring, cell, moves), moves.has(move), keeps_pattern(cell, move)
+  require 0 <= site.aspect < cell.aspects.size
+  claim color_of(coloring, site_across(cell, site, move)) != color_of(coloring, site)
+
+  other = site_across(cell, site, move)
+  (right, up) = (other.column - site.column, other.row - site.row)
+  slides_keep_differences(coloring, site.aspect, other.aspect, right, up, site.column, site.row)
 }
 
 proof fn slides_keep_differences(

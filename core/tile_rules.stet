@@ -165,15 +165,21 @@ pub proof fn no_drawn_copy_is_missing(
   }
 }
 
-// Anywhere in the plane, each edge of a copy has another copy against it, from end to end.
+// Anywhere in the plane, each edge of a copy has a copy of another color against it, end to end.
 pub proof fn no_edge_is_left_open(tile: Tile, site: Site, edge: Int) {
   require 0 <= site.aspect < layout_of(tile.scheme).cell.aspects.size, 0 <= edge < tile.edges.size
-  claim any other: Site { lies_against(tile, site, edge, other) }
 
-  layout = layout_of(tile.scheme)
+  spec layout = layout_of(tile.scheme)
+  claim any other: Site {
+    lies_against(tile, site, edge, other)
+      and color_of(layout.coloring, other) != color_of(layout.coloring, site)
+  }
+
   link = layout.links[layout.links[edge].partner]
   prove is_copy(tile.edges[layout.links[edge].partner], link, tile.edges[edge])
   prove lies_against(tile, site, edge, site_across(layout.cell, site, link.transform))
+  moves = layout.links.map(each_link => each_link.transform)
+  color_changes_across(layout.coloring, layout.cell, moves, moves[layout.links[edge].partner], site)
 }
 
 // The other copy has its partner edge on the same points. They run opposite ways unless just one
