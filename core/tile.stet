@@ -4,7 +4,7 @@
 part area, tile_rules
 
 import ./cell { Address, Site, placed, site_across }
-import ./coloring { ColorCount, color_changes_across, color_of }
+import ./coloring { ColorCount, color_changes_across, color_of, colors_repeat }
 import ./corners { are_linked, ends_match, with_corner_at }
 import ./lattice { Grid, Point, Position, Transform, flips, maps }
 import ./layout { Link, is_paired, layout_of }

@@ -195,3 +195,22 @@ spec fn lies_against(tile: Tile, site: Site, edge: Int, other: Site) -> Bool {
     placed(layout.cell, other, point) == placed(layout.cell, site, path[facing])
   }
 }
+
+// A caller who slides a placement by `color_count()` repeats finds the same color there.
+pub proof fn colors_repeat_by_their_count(
+  tile: Tile,
+  a: Placement,
+  b: Placement,
+  right: Int,
+  up: Int,
+) {
+  spec layout = layout_of(tile.scheme)
+
+  require is_genuine(layout, a), is_genuine(layout, b), b.address.aspect == a.address.aspect
+  require b.address.column == a.address.column + right * tile.color_count()
+  require b.address.row == a.address.row + up * tile.color_count()
+
+  claim a.color == b.color
+
+  colors_repeat(layout.coloring, a.address, b.address, right, up)
+}
