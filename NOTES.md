@@ -4,6 +4,7 @@
 - **Which schemes?** The spec names none. We offer Heesch's 28, which are all the ways for one lopsided tile to fill the plane by sliding, turning and flipping. Schemes with mirror lines are left out, since an edge on a mirror can't be reshaped.
 - **What's repeated in a "repeated zigzag rule"?** It could be repeated along an edge, like a saw, or on its own result, like a snowflake. We offer both.
 - **May corners be dragged?** We say yes, except for a corner that the pattern turns about.
+- **Which copies "cover a window"?** We list each one whose bounding box meets it. For a long, diagonal tile most of those are out of sight, and from about 1,000 tiles long the default `max_tiles` refuses every window. Listing only the copies that show would mend that, but would walk the outline for each copy near the window's border.
 
 ## Rules that must always hold
 1. Partner edges are exact copies of each other, in lattice coordinates.

@@ -53,7 +53,7 @@ An edit that can't be made fails with a `Refusal`. `:touches_itself` holds two s
 
 **Coordinates.** A `Point` is on the tile's lattice, in whole numbers, so copies are exact. Some schemes have a triangular lattice, whose axes are 60 degrees apart. Windows and `Position`s are in the ordinary plane, and `tile.grid()` converts with `position`, `snap` and `matrix`.
 
-**Limits.** A tile's coordinates stay within 1,000,000,000 either way, which is some 8,000 tiles, and a window within 2^52. `zigzag` has a `max_points` and `placements` a `max_tiles`, each a million unless you pass another. An edit of a million-point outline takes about 0.2 s, and a million placements 0.02 s. Long segments packed side by side, as in a spiral or a slanting comb, are slower to check: about 0.2 s for 40,000 points, and 10 s for a million.
+**Limits.** A tile's coordinates stay within 1,000,000,000 either way, which is some 8,000 tiles, and a window within 2^52. `zigzag` has a `max_points` and `placements` a `max_tiles`, each a million unless you pass another. An edit of a million-point outline takes about 0.2 s, and a million placements 0.02 s. Long segments packed side by side, as in a spiral or a slanting comb, are slower to check: about 0.2 s for 40,000 points, and 10 s for a million. A tile that's stretched along a diagonal has a large bounding box, so its placements include many copies that are out of sight. One that's 100 tiles long gets 10,000 for the smallest window, and at 1,000 long it needs a larger `max_tiles`.
 
 ## Schemes
 `Scheme.all` has Heesch's 28 types, and `scheme.symbol` is his name for one. Each name below begins with a shape, as in `:hexagon_third_turn`.
@@ -98,6 +98,6 @@ An edit that can't be made fails with a `Refusal`. `:touches_itself` holds two s
 - Any two copies that share a segment differ in color, since an edge has only one copy against it.
 - Each scheme starts as the shape that it's named for, and its links are rigid moves that match its Heesch symbol. Its colors are as few as will do.
 - Edits other than `set_bends` aren't refused when they're sound, and only the corners that the pattern turns about are pinned. Adding, dragging and removing are compared with a model.
-- `max_points` and `max_tiles` are exact, and no placement is far from its window.
+- `max_points` and `max_tiles` are exact, and each placement's bounding box comes within a step or two of its window.
 - The ready-made zigzags' shapes, picking, `position`, `matrix` and `inverse`. Zigzags and picking are compared with separate formulas, on all 28 schemes.
 - Nothing overflows within the limits. That's also checked as it runs, so an overflow would panic and not give a wrong answer. The proofs are about calls that don't panic.
