@@ -33,7 +33,6 @@ proof fn clash_is_real(outline: [Point], early: Int, late: Int) {
 
   claim is_real(outline, Contact { first: segments[early], second: segments[late] })
 
-  prove is_ring(segments)
   prove touch_at(segments, early, late, place_of_clash(segments, early, late))
 }
 
@@ -90,6 +89,7 @@ proof fn an_end_is_shared(a: Segment, b: Segment) {
     turn(b, a.to) == 0
   claim is_on(a, b.from) or is_on(a, b.to) or is_on(b, a.from)
 
+  // On a line, each of these ends is in the other segment's box if one of its coordinates is.
   one_axis_decides(a, b.from)
   one_axis_decides(a, b.to)
   one_axis_decides(b, a.from)

@@ -82,7 +82,6 @@ pub fn find_contact(outline: [Point]) -> Contact? {
     Segment { from: outline[index], to: outline[following(index, outline.size)] }
   })
 
-  prove segments == segments_of(outline)
   everything: List<Size> = List.filled_by(segments.size, index => index)
   var budget = box_tests_per_segment * segments.size
   found = find_clash(segments, 0, segments.size, everything, edit budget) catch OverBudget {} {

@@ -107,6 +107,8 @@ proof fn cut_parts_no_clash(
     }
   } by {
     prove clash_within(segments, early, late, left) or clash_within(segments, early, late, right)
+
+    // Whichever half has the place, both segments enter it.
     both_enter(segments, early, late, left)
     both_enter(segments, early, late, right)
   }
@@ -131,7 +133,6 @@ proof fn both_enter(segments: [Segment], early: Int, late: Int, strip: Strip) {
   if clash_within(segments, early, late, strip) {
     (a, b) = (segments[early], segments[late])
     Meeting { s, t, n } = place_of_clash(segments, early, late)
-    measures_agree(a, a, s, b, t, n)
     place_enters(a, s, n, strip)
     place_enters(b, t, n, strip)
   }
@@ -140,8 +141,6 @@ proof fn both_enter(segments: [Segment], early: Int, late: Int, strip: Strip) {
 proof fn place_enters(segment: Segment, s: Int, n: Int, strip: Strip) {
   require n > 0, 0 <= s <= n, n * strip.left <= station_along(segment, s, n) <= n * strip.right
   claim enters(segment, strip)
-
-  between(station_of(segment.from), station_of(segment.to), s, n)
 }
 
 proof fn divider_parts_no_clash(
@@ -200,8 +199,9 @@ proof fn both_reach_one_side(
   Meeting { s, t, n } = place_of_clash(segments, early, late)
   prove meet_at(a, s, b, t, n)
   measures_agree(line, a, s, b, t, n)
-  prove is_beside(line, a, s, n)
-  prove is_beside(line, b, t, n)
+
+  // The divider spans the strip, and so it reaches the place's station.
+  prove is_beside(line, a, s, n) and is_beside(line, b, t, n)
   place_is_on_its_side(line, a, s, n)
   place_is_on_its_side(line, b, t, n)
   if turn_along(line, a, s, n) == 0 {
@@ -239,8 +239,6 @@ proof fn place_is_on_its_side(line: Segment, segment: Segment, s: Int, n: Int) {
   // The place is as far over the line as the line is under it.
   before = station_along(segment, s, n) - n * station_of(line.from)
   after = n * station_of(line.to) - station_along(segment, s, n)
-  prove after * turn(segment, line.from) + before * turn(segment, line.to)
-    == -run_of(segment) * turn_along(line, segment, s, n)
   signs_agree(
     after,
     before,

@@ -123,10 +123,6 @@ fn try_every_pair(segments: [Segment], group: [Size]) -> (Size, Size)? {
   }
 
   for done, index in group {
-    invariant every early in group[..done] {
-      every late in group[..done] { not clashes(segments, early, late) }
-    }
-
     if find_clash_with(segments, index, group[..done]) is some(pair) { return pair }
   }
 

@@ -109,8 +109,8 @@ pub fn Tile.outline(self) -> List<Point> {
   outline_of(@edges)
 }
 
-// The copies that cover a window: each one whose bounding box meets it, so some may be out of sight.
-// It fails if there are more than `max_tiles`.
+// The copies that cover a window: each one whose bounding box meets it, so some may be out of
+// sight. It fails if there are more than `max_tiles`.
 pub fn Tile.placements(self, window: Window, max_tiles: Size = 1_000_000) -> List<Placement>
     fails WindowError {
   spec layout = layout_of(@scheme)
