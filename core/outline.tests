@@ -1,4 +1,3 @@
-import arrays
 import random
 import ./lattice { Transform }
 
@@ -129,7 +128,7 @@ fn chevrons(count: Size) -> List<Point> {
 // it's simple.
 fn skewed(outline: [Point], edit rng: random.Rng) -> List<Point> {
   loop {
-    [xx, xy, yx, yy] = arrays.map([0; 4], _ => rng.below(9) - 4)
+    (xx, xy, yx, yy) = (rng.below(9) - 4, rng.below(9) - 4, rng.below(9) - 4, rng.below(9) - 4)
     if xx * yy == xy * yx { continue }
     start = rng.below(outline.size)
     return (outline[start..] + outline[..start]).map(
