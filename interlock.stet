@@ -5,6 +5,7 @@ pub module
 
 import ./core/cell
 import ./core/coloring
+import ./core/curves
 import ./core/lattice
 import ./core/layout
 import ./core/outline
@@ -19,6 +20,7 @@ pub type Symmetry = scheme.Symmetry
 
 pub type Tile = tile.Tile
 pub type PointId = picking.PointId
+pub type Mark = curves.Mark
 pub type Link = layout.Link
 
 pub type Zigzag = zigzag.Zigzag

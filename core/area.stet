@@ -19,9 +19,9 @@ spec fn cross(a: Point, b: Point) -> Int { a.x * b.y - a.y * b.x }
 // However a tile was made, it has the area of its scheme's starting shape, and isn't inside out.
 pub proof fn tiles_of_a_scheme_have_one_area(a: Tile, b: Tile) {
   require a.scheme == b.scheme
-  claim twice_area(a.edges) == twice_area(b.edges)
+  claim twice_area(drawn(a.edges, a.curves)) == twice_area(drawn(b.edges, b.curves))
 
-  areas_agree(a.edges, b.edges, layout_of(a.scheme).links)
+  areas_agree(drawn(a.edges, a.curves), drawn(b.edges, b.curves), layout_of(a.scheme).links)
 }
 
 // What one edge gains, its partner loses.

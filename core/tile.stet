@@ -6,6 +6,7 @@ part area, tile_rules
 import ./cell { Address, Site, placed, site_across }
 import ./coloring { ColorCount, color_changes_across, color_of, colors_repeat }
 import ./corners { are_linked, ends_match, with_corner_at }
+import ./curves { Mark, max_curved_points, traced }
 import ./lattice { Grid, Point, Position, Transform, flips, maps }
 import ./layout { Link, is_paired, layout_of }
 import ./outline {
@@ -20,12 +21,31 @@ import ./scheme { Scheme }
 import ./zigzag { Repeats, Zigzag, zigzagged }
 
 // The edges run counterclockwise. Each lists its points from one corner to the next, with both
-// corners. The points between those are its bends.
-pub type Tile { pub readonly scheme: Scheme, pub readonly edges: List<List<Point>> }
+// corners. The points between those are its bends. `marks` has a mark for each point of `edges`.
+//
+// `curves` has the edges again, with the points of their curves. It's none if every bend is sharp,
+// so that such a tile isn't stored twice.
+pub type Tile {
+  pub readonly scheme: Scheme,
+  pub readonly edges: List<List<Point>>,
+  pub readonly marks: List<List<Mark>>,
+  curves: List<List<Point>>?,
+}
   claim is_closed(@edges)
   claim partners_match(@edges, layout_of(@scheme).links)
-  claim is_simple(joined(@edges))
   claim are_in_range(@edges)
+  claim marks_fit(@edges, @marks, layout_of(@scheme).links)
+  claim (@curves is none) == are_all_sharp(@marks)
+  claim if @curves is some(curves) {
+    traced_edges(@scheme, @edges, @marks) is some(traces)
+      and curves == traces
+      and joined(curves).size <= 1_000_000
+  }
+
+  claim is_closed(drawn(@edges, @curves))
+  claim partners_match(drawn(@edges, @curves), layout_of(@scheme).links)
+  claim is_simple(joined(drawn(@edges, @curves)))
+  claim are_in_range(drawn(@edges, @curves))
 
 pub Tile is Equal
 
@@ -90,8 +110,8 @@ pub fn Tile.from_edges(scheme: Scheme, take edges: List<List<Point>>) -> Tile fa
     if edges[links[edge].partner] != carried(path, links[edge]) { fail :does_not_fit }
   }
 
-  check_outline(edges)
-  Tile { scheme, edges }
+  marks = edges.map(path => List.filled(path.size, Mark.sharp))
+  checked_tile(scheme, edges, marks)
 }
 
 pub fn Tile.grid(self) -> Grid { layout_of(@scheme).grid }
@@ -102,11 +122,12 @@ pub fn Tile.color_count(self) -> ColorCount { layout_of(@scheme).coloring.count 
 // For each edge, its partner and the transform that lays it there.
 pub fn Tile.links(self) -> [Link] { layout_of(@scheme).links }
 
-// Every point once, counterclockwise from the first corner.
+// Every point once, counterclockwise from the first corner. Between the placed points, a curve has
+// enough others to stay within 10 steps of its true shape.
 pub fn Tile.outline(self) -> List<Point> {
-  claim result == joined(@edges)
+  claim result == joined(drawn(@edges, @curves))
 
-  outline_of(@edges)
+  outline_of(@drawn_edges())
 }
 
 // The copies that cover a window: each one whose bounding box meets it, so some may be out of
@@ -130,7 +151,7 @@ pub fn Tile.placements(self, window: Window, max_tiles: Size = 1_000_000) -> Lis
   claim if succeeds {
     view = view_of(window, layout.grid)
     every address: Address {
-      if may_show(layout, joined(@edges), address, view) { lists(result, address) }
+      if may_show(layout, joined(drawn(@edges, @curves)), address, view) { lists(result, address) }
     }
   }
 
@@ -164,33 +185,42 @@ pub fn Tile.segment_near(self, position: Position, radius: F64) -> PointId? {
   nearest_segment(@edges, @grid(), position, radius)
 }
 
-// Replaces all of an edge's bends, and its partner's with their copies.
-pub fn Tile.set_bends(edit self, edge: Int, bends: [Point]) fails Refusal {
+// Replaces all of an edge's bends, and its partner's with their copies. `marks` has one for each
+// bend, and without it they're all sharp.
+pub fn Tile.set_bends(edit self, edge: Int, bends: [Point], marks: [Mark]? = none) fails Refusal {
+  spec wanted = marks_or_sharp(marks, bends.size)
   claim if fails { identical(self, old self) }
-  claim if succeeds { has_new_bends(old self, self, edge, bends) }
+  claim if succeeds { has_new_bends(old self, self, edge, bends, wanted) }
 
   // It's only refused if no tile at all has those bends.
   claim if fails {
-    every other: Tile { not has_new_bends(old self, other, edge, bends) }
+    every other: Tile { not has_new_bends(old self, other, edge, bends, wanted) }
   }
 
   before = @path(edge)
+  if marks is some(given) and given.size != bends.size { fail :does_not_fit }
   if not bends.all(is_in_range) { fail :out_of_range }
   path = [before[0]] + bends + [before[before.size - 1]]
-  link = @links()[edge]
+  path_marks = if marks is some(given) {
+    [Mark.sharp] + given + [Mark.sharp]
+  } else {
+    List.filled(path.size, Mark.sharp)
+  }
 
-  var edges = copy @edges
+  link = @links()[edge]
+  var edges = copy @edges, all_marks = copy @marks
   edges[link.partner] = carried(path, link)
   edges[edge] = path
+  all_marks[link.partner] = carried_marks(path_marks, link)
+  all_marks[edge] = path_marks
   proof new_bends_fit(@edges, edges, @links(), edge)
   prove every other: Tile {
-    if has_new_bends(self, other, edge, bends) { other.edges == edges }
+    if has_new_bends(self, other, edge, bends, wanted) { other.edges == edges }
   } by {
     copies_agree(edges[edge], link, other.edges[link.partner], edges[link.partner])
   }
 
-  check_outline(edges)
-  @edges = edges
+  self = checked_tile(@scheme, edges, all_marks)
 }
 
 // Adds a point just before the one that `id` names, so that `id` then names the new point.
@@ -247,8 +277,7 @@ fn Tile.move_corner(edit self, corner: Size, to: Point) fails Refusal {
   }
 
   proof new_corners_fit(@edges, edges, @links(), corners)
-  check_outline(edges)
-  @edges = edges
+  self = checked_tile(@scheme, edges, @marks)
 }
 
 // Whether a point is a corner that the pattern turns about, and so can't be dragged.
@@ -291,7 +320,7 @@ pub fn Tile.zigzag(
 
   // The edge and its partner grow alike.
   growing = 2 * (path.size - 1)
-  others = @edges.sum(points => points.size - 1) - growing
+  others = point_count(@edges) - growing
   if growth > (max_points - others) / growing { fail :too_many_points(max_points) }
 
   points = rule.applied(path, @grid(), repeats, rounds) else fail :out_of_range
@@ -309,6 +338,10 @@ fn Tile.path_with(self, id: PointId) -> [Point] fails Refusal {
   path
 }
 
+fn Tile.drawn_edges(self) -> [List<Point>] {
+  if @curves is some(curves) { curves } else { @edges }
+}
+
 fn Tile.corners(self) -> List<Point> { @edges.map(path => path[0]) }
 
 fn Tile.corner_at(self, id: PointId) -> Size? {
@@ -323,6 +356,51 @@ fn carried(path: [Point], link: Link) -> List<Point> {
   copies = path.map(point => link.transform.apply(point))
   if link.transform.is_flip() { copies } else { copies.reversed() }
 }
+
+// An edge's marks as its partner has them.
+fn carried_marks(marks: [Mark], link: Link) -> List<Mark> {
+  if link.transform.is_flip() { copy marks } else { marks.reversed() }
+}
+
+fn has_curves(marks: [List<Mark>]) -> Bool { marks.any(edge_marks => edge_marks.has(:smooth)) }
+
+// Makes the tile that has these edges and marks, if its outline is sound.
+fn checked_tile(scheme: Scheme, take edges: List<List<Point>>, take marks: List<List<Mark>>) -> Tile
+    fails Refusal {
+  proved require is_closed(edges), partners_match(edges, layout_of(scheme).links)
+  proved require marks_fit(edges, marks, layout_of(scheme).links)
+
+  if not has_curves(marks) {
+    check_outline(edges)
+    return Tile { scheme, edges, marks, curves: none }
+  }
+
+  if not edges.all(path => path.all(is_in_range)) { fail :out_of_range }
+  curves = traced_edges(scheme, edges, marks) else fail :too_many_points(max_curved_points)
+  if point_count(curves) > max_curved_points { fail :too_many_points(max_curved_points) }
+  check_outline(curves)
+  Tile { scheme, edges, marks, curves }
+}
+
+// The edges with the points of their curves, or none if one of them alone has too many.
+//
+// Rounding a turned curve doesn't give the turned copy of the rounded one. So only the first of
+// two partners is traced, whichever was edited.
+fn traced_edges(scheme: Scheme, edges: [List<Point>], marks: [List<Mark>]) -> List<List<Point>>? {
+  layout = layout_of(scheme)
+  var traces = List<List<Point>>()
+  for edge, link in layout.links {
+    if link.partner < edge {
+      traces.push(carried(traces[link.partner], layout.links[link.partner]))
+    } else {
+      traces.push(try traced(edges[edge], marks[edge], layout.grid))
+    }
+  }
+
+  traces
+}
+
+fn point_count(edges: [List<Point>]) -> Int { edges.sum(path => path.size - 1) }
 
 fn outline_of(edges: [List<Point>]) -> List<Point> {
   claim result == joined(edges)

@@ -46,32 +46,78 @@ spec fn is_copy(path: [Point], link: Link, other: [Point]) -> Bool {
   }
 }
 
+// Each point has a mark, which its copy has too, and the corners are sharp.
+pub spec fn marks_fit(edges: [List<Point>], marks: [List<Mark>], links: [Link]) -> Bool {
+  marks.size == edges.size and every edge in 0..edges.size { fits_edge(edges, marks, links, edge) }
+}
+
+spec fn fits_edge(edges: [List<Point>], marks: [List<Mark>], links: [Link], edge: Int) -> Bool {
+  0 <= edge < edges.size
+    and edges.size == marks.size == links.size
+    and links[edge].partner < marks.size
+    and marks[edge].size == edges[edge].size >= 2
+    and marks[edge][0] is :sharp
+    and marks[edge][marks[edge].size - 1] is :sharp
+    and marks_follow(marks[edge], links[edge], marks[links[edge].partner])
+}
+
+spec fn marks_follow(marks: [Mark], link: Link, other: [Mark]) -> Bool {
+  other.size == marks.size and every index in 0..marks.size {
+    marks[index] == other[if flips(link.transform) { index } else { marks.size - 1 - index }]
+  }
+}
+
+pub spec fn are_all_sharp(marks: [List<Mark>]) -> Bool {
+  every edge_marks in marks {
+    every mark in edge_marks { mark is :sharp }
+  }
+}
+
+pub spec fn marks_or_sharp(marks: [Mark]?, count: Int) -> [Mark] {
+  if marks is some(given) { given } else { range_list(0, count).map(_ => Mark.sharp) }
+}
+
+// A tile's edges as its outline has them.
+pub spec fn drawn(edges: [List<Point>], curves: List<List<Point>>?) -> [List<Point>] {
+  if curves is some(traces) { traces } else { edges }
+}
+
 // The outline that some edges make.
 pub spec fn joined(edges: [List<Point>]) -> [Point] {
   edges.flat_map(path => path[..max(path.size - 1, 0)])
 }
 
 // The edge has these bends between its old corners, and nothing else changed but its partner.
-pub spec fn has_new_bends(before: Tile, after: Tile, edge: Int, bends: [Point]) -> Bool {
+pub spec fn has_new_bends(
+  before: Tile,
+  after: Tile,
+  edge: Int,
+  bends: [Point],
+  marks: [Mark],
+) -> Bool {
   if not changes_only_pair(before, after, edge) { return false }
   path = before.edges[edge]
   after.edges[edge] == [path[0]] + bends + [path[path.size - 1]]
+    and after.marks[edge] == [Mark.sharp] + marks + [Mark.sharp]
 }
 
-// The scheme is the same, and so is every edge but this one and its partner.
+// The scheme is the same, and so are the points and marks of every edge but this one and its
+// partner.
 pub spec fn changes_only_pair(before: Tile, after: Tile, edge: Int) -> Bool {
   after.scheme == before.scheme
     and 0 <= edge < before.edges.size == after.edges.size
     and every other in 0..after.edges.size {
       other == edge
         or other == layout_of(before.scheme).links[edge].partner
-        or after.edges[other] == before.edges[other]
+        or (after.edges[other] == before.edges[other] and after.marks[other] == before.marks[other])
     }
 }
 
-// The scheme is the same, and so is every bend, and every corner that isn't linked to this one.
+// The scheme is the same, and so is every bend and mark, and every corner that isn't linked to this
+// one.
 pub spec fn moves_only_linked_corners(before: Tile, after: Tile, corner: Int) -> Bool {
   after.scheme == before.scheme
+    and after.marks == before.marks
     and after.edges.size == before.edges.size
     and every edge in 0..after.edges.size {
       (was, path) = (before.edges[edge], after.edges[edge])
@@ -150,13 +196,19 @@ pub proof fn no_drawn_copy_is_missing(
   extremes: Extremes,
 ) {
   require is_genuine(layout_of(tile.scheme), placement)
-  require is_drawn_in(window, tile.grid(), joined(tile.edges), placement.transform, extremes)
+  require is_drawn_in(
+    window,
+    tile.grid(),
+    joined(drawn(tile.edges, tile.curves)),
+    placement.transform,
+    extremes,
+  )
   claim if tile.placements(window, max_tiles) returns listed { listed.has(placement) }
 
   if view_of(window, tile.grid()) returns view {
     drawn_copy_may_show(
       layout_of(tile.scheme),
-      joined(tile.edges),
+      joined(drawn(tile.edges, tile.curves)),
       window,
       view,
       placement,
@@ -176,7 +228,8 @@ pub proof fn no_edge_is_left_open(tile: Tile, site: Site, edge: Int) {
   }
 
   link = layout.links[layout.links[edge].partner]
-  prove is_copy(tile.edges[layout.links[edge].partner], link, tile.edges[edge])
+  edges = drawn(tile.edges, tile.curves)
+  prove is_copy(edges[layout.links[edge].partner], link, edges[edge])
   prove lies_against(tile, site, edge, site_across(layout.cell, site, link.transform))
   moves = layout.links.map(each_link => each_link.transform)
   color_changes_across(layout.coloring, layout.cell, moves, moves[layout.links[edge].partner], site)
@@ -188,8 +241,9 @@ spec fn lies_against(tile: Tile, site: Site, edge: Int, other: Site) -> Bool {
   layout = layout_of(tile.scheme)
   own = layout.cell.aspects.get(site.aspect) else return false
   first = layout.cell.aspects.get(other.aspect) else return false
-  path = tile.edges.get(edge) else return false
-  partner = tile.edges[layout.links[edge].partner]
+  edges = drawn(tile.edges, tile.curves)
+  path = edges.get(edge) else return false
+  partner = edges[layout.links[edge].partner]
   other != site and partner.size == path.size and every index, point in partner {
     facing = if flips(own) == flips(first) { path.size - 1 - index } else { index }
     placed(layout.cell, other, point) == placed(layout.cell, site, path[facing])

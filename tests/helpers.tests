@@ -1,4 +1,4 @@
-import interlock { Point, PointId, Scheme, Tile, Transform }
+import interlock { Point, PointId, Position, Scheme, Tile, Transform }
 import random
 
 // A point, in thousands of steps. A starting tile is about 120 of those across.
@@ -37,6 +37,33 @@ pub fn mangled(scheme: Scheme, seed: u64) -> Tile {
   }
 
   tile
+}
+
+// The sliding square with one smooth bend, under the middle of its bottom.
+pub fn arch() -> Tile {
+  var tile = Tile(:square_slide)
+  tile.set_bends(0, [at(60, -30)], [:smooth])
+  tile
+}
+
+// How far a spot is from the closest place on a line through some positions.
+pub fn gap_to_line(spot: Position, line: [Position]) -> F64 {
+  var least = F64.infinity()
+  for index in 1..line.size {
+    (from, to) = (line[index - 1], line[index])
+    (run, rise, x, y) = (to.x - from.x, to.y - from.y, spot.x - from.x, spot.y - from.y)
+    part = ((x * run + y * rise) / (run * run + rise * rise)).clamp(0.0, 1.0)
+    (right, up) = (x - part * run, y - part * rise)
+    least = min(least, right * right + up * up)
+  }
+
+  least.sqrt()
+}
+
+// Whether the outline comes within 11 steps of a position, which allows for its being rounded.
+pub fn passes(tile: Tile, x: Int, y: Int) -> Bool {
+  ring = (tile.outline() + [tile.edges[0][0]]).map(point => tile.grid().position(point))
+  gap_to_line(Position { x: F64(x), y: F64(y) }, ring) <= 11.0
 }
 
 // The width and height of one repeat, in steps.
