@@ -6,7 +6,7 @@ part area, tile_rules
 import ./cell { Address, Site, placed, site_across }
 import ./coloring { ColorCount, color_changes_across, color_of, colors_repeat }
 import ./corners { are_linked, ends_match, with_corner_at }
-import ./curves { Mark, max_curved_points, traced }
+import ./curves { Mark, is_curved, max_curved_points, traced }
 import ./lattice { Grid, Point, Position, Transform, flips, maps }
 import ./layout { Link, is_paired, layout_of }
 import ./outline {
@@ -223,7 +223,8 @@ pub fn Tile.set_bends(edit self, edge: Int, bends: [Point], marks: [Mark]? = non
   self = checked_tile(@scheme, edges, all_marks)
 }
 
-// Adds a point just before the one that `id` names, so that `id` then names the new point.
+// Adds a point just before the one that `id` names, so that `id` then names the new point. It's
+// smooth if the piece that it splits was curved.
 pub fn Tile.add_point(edit self, id: PointId, point: Point) fails Refusal {
   claim if fails { identical(self, old self) }
   claim if succeeds {
@@ -231,18 +232,31 @@ pub fn Tile.add_point(edit self, id: PointId, point: Point) fails Refusal {
     @edges[id.edge] == before[..id.index] + [point] + before[id.index..]
   }
 
+  claim if succeeds {
+    before = (old @marks)[id.edge]
+    was_straight = before[id.index - 1] is :sharp and before[id.index] is :sharp
+    added = if was_straight { Mark.sharp } else { Mark.smooth }
+    @marks[id.edge] == before[..id.index] + [added] + before[id.index..]
+  }
+
   claim if succeeds { changes_only_pair(old self, self, id.edge) }
 
   path = @path_with(id)
   if id.index == 0 { fail :is_corner }
-  @set_bends(id.edge, path[1..id.index] + [point] + path[id.index..path.size - 1])
+  marks = @marks[id.edge]
+  mark = if is_curved(marks, id.index) { Mark.smooth } else { Mark.sharp }
+  @set_bends(
+    id.edge,
+    path[1..id.index] + [point] + path[id.index..path.size - 1],
+    marks[1..id.index] + [mark] + marks[id.index..path.size - 1],
+  )
 }
 
 // Drags a bend or a corner, along with its copies. Only where it ends up matters, so it may jump
 // over other parts of the outline.
 pub fn Tile.move_point(edit self, id: PointId, to: Point) fails Refusal {
   claim if fails { identical(self, old self) }
-  claim if succeeds { @edges[id.edge][id.index] == to }
+  claim if succeeds { @edges[id.edge][id.index] == to and @marks == old @marks }
   claim if succeeds {
     before = (old @edges)[id.edge]
     if id.index == 0 {
@@ -257,7 +271,8 @@ pub fn Tile.move_point(edit self, id: PointId, to: Point) fails Refusal {
 
   path = @path_with(id)
   if @corner_at(id) is some(corner) { return @move_corner(corner, to) }
-  @set_bends(id.edge, path[1..id.index] + [to] + path[id.index + 1..path.size - 1])
+  marks = copy @marks[id.edge][1..path.size - 1]
+  @set_bends(id.edge, path[1..id.index] + [to] + path[id.index + 1..path.size - 1], marks)
 }
 
 fn Tile.move_corner(edit self, corner: Size, to: Point) fails Refusal {
@@ -291,11 +306,47 @@ pub fn Tile.is_pinned(self, id: PointId) -> Bool fails Refusal {
 pub fn Tile.remove_point(edit self, id: PointId) fails Refusal {
   claim if fails { identical(self, old self) }
   claim if succeeds { @edges[id.edge] == (old @edges)[id.edge].without(id.index) }
+  claim if succeeds { @marks[id.edge] == (old @marks)[id.edge].without(id.index) }
   claim if succeeds { changes_only_pair(old self, self, id.edge) }
 
   path = @path_with(id)
   if @corner_at(id) is not none { fail :is_corner }
-  @set_bends(id.edge, path[1..id.index] + path[id.index + 1..path.size - 1])
+  marks = @marks[id.edge]
+  @set_bends(
+    id.edge,
+    path[1..id.index] + path[id.index + 1..path.size - 1],
+    marks[1..id.index] + marks[id.index + 1..path.size - 1],
+  )
+}
+
+// Makes a bend sharp or smooth, along with its copy.
+pub fn Tile.mark_bend(edit self, id: PointId, mark: Mark) fails Refusal {
+  claim if fails { identical(self, old self) }
+  claim if succeeds {
+    @marks[id.edge] == (old @marks)[id.edge].with_item_at(id.index, mark)
+  }
+
+  claim if succeeds {
+    @edges == old @edges and changes_only_pair(old self, self, id.edge)
+  }
+
+  path = @path_with(id)
+  if @corner_at(id) is not none { fail :is_corner }
+  marks = @marks[id.edge]
+  @mark_bends(id.edge, marks[1..id.index] + [mark] + marks[id.index + 1..path.size - 1])
+}
+
+// Marks all of an edge's bends in one edit. `marks` has one for each bend, and none for the
+// corners.
+pub fn Tile.mark_bends(edit self, edge: Int, marks: [Mark]) fails Refusal {
+  claim if fails { identical(self, old self) }
+  claim if succeeds { @marks[edge] == [Mark.sharp] + marks + [Mark.sharp] }
+  claim if succeeds {
+    @edges == old @edges and changes_only_pair(old self, self, edge)
+  }
+
+  path = @path(edge)
+  @set_bends(edge, copy path[1..path.size - 1], marks)
 }
 
 // Replaces each segment of an edge with `repeats` copies of a rule, end to end. Each further round
