@@ -89,13 +89,18 @@ pub fn Tile.new(scheme: Scheme) -> Tile {
   Tile.from_edges(scheme, edges) catch _ { panic("a scheme's starting shape is unsound") }
 }
 
-// Makes a tile again from its `scheme` and `edges`, which are all that has to be saved.
-pub fn Tile.from_edges(scheme: Scheme, take edges: List<List<Point>>) -> Tile fails Refusal {
-  claim if succeeds { result.scheme == scheme and result.edges == old edges }
+// Makes a tile again from its `scheme`, `edges` and `marks`, which are all that has to be saved.
+// Without marks, every bend is sharp.
+pub fn Tile.from_edges(
+  scheme: Scheme,
+  take edges: List<List<Point>>,
+  marks: [List<Mark>]? = none,
+) -> Tile fails Refusal {
+  claim if succeeds { is_saved_as(result, scheme, old edges, marks) }
 
-  // No tile's own edges are ever refused.
+  // No tile's own edges and marks are ever refused.
   claim if fails {
-    every tile: Tile { tile.scheme != scheme or tile.edges != old edges }
+    every tile: Tile { not is_saved_as(tile, scheme, old edges, marks) }
   }
 
   links = layout_of(scheme).links
@@ -110,8 +115,13 @@ pub fn Tile.from_edges(scheme: Scheme, take edges: List<List<Point>>) -> Tile fa
     if edges[links[edge].partner] != carried(path, links[edge]) { fail :does_not_fit }
   }
 
-  marks = edges.map(path => List.filled(path.size, Mark.sharp))
-  checked_tile(scheme, edges, marks)
+  if marks is some(given) {
+    check_marks(edges, given, links)
+    return checked_tile(scheme, edges, copy given)
+  }
+
+  all_sharp = edges.map(path => List.filled(path.size, Mark.sharp))
+  checked_tile(scheme, edges, all_sharp)
 }
 
 pub fn Tile.grid(self) -> Grid { layout_of(@scheme).grid }
@@ -459,6 +469,20 @@ fn outline_of(edges: [List<Point>]) -> List<Point> {
   var points = List<Point>()
   for path in edges { points.extend(path[..path.size - 1]) }
   points
+}
+
+fn check_marks(edges: [List<Point>], marks: [List<Mark>], links: [Link]) fails Refusal {
+  proved require is_closed(edges), partners_match(edges, links)
+  claim succeeds == marks_fit(edges, marks, links)
+
+  if marks.size != edges.size { fail :does_not_fit }
+  for edge, own in marks {
+    invariant every done in 0..edge { fits_edge(edges, marks, links, done) }
+
+    if own.size != edges[edge].size { fail :does_not_fit }
+    if own[0] is :smooth or own[own.size - 1] is :smooth { fail :does_not_fit }
+    if marks[links[edge].partner] != carried_marks(own, links[edge]) { fail :does_not_fit }
+  }
 }
 
 fn check_outline(edges: [List<Point>]) fails Refusal {

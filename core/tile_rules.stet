@@ -87,6 +87,18 @@ pub spec fn joined(edges: [List<Point>]) -> [Point] {
   edges.flat_map(path => path[..max(path.size - 1, 0)])
 }
 
+// The tile has this scheme and these edges, and these marks or else only sharp ones.
+pub spec fn is_saved_as(
+  tile: Tile,
+  scheme: Scheme,
+  edges: [List<Point>],
+  marks: [List<Mark>]?,
+) -> Bool {
+  tile.scheme == scheme
+    and tile.edges == edges
+    and if marks is some(given) { tile.marks == given } else { are_all_sharp(tile.marks) }
+}
+
 // The edge has these bends between its old corners, and nothing else changed but its partner.
 pub spec fn has_new_bends(
   before: Tile,

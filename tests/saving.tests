@@ -1,6 +1,6 @@
-import interlock { Point, Scheme, Tile }
+import interlock { Mark, Point, Scheme, Tile }
 import json { Json }
-import ./helpers { at, mangled }
+import ./helpers { arch, at, mangled }
 
 data Saved is Json { scheme: Scheme, edges: List<List<Point>> }
 
@@ -33,4 +33,69 @@ test "edges are refused if they're missing, of another scheme, tangled or out of
 
   edges[0][1].y = Int.max_value()
   expect Tile.from_edges(:square_slide, edges) fails :out_of_range
+}
+
+data SavedWithMarks is Json {
+  scheme: Scheme,
+  edges: List<List<Point>>,
+  marks: List<List<Mark>>? = none,
+}
+
+fn loaded(text: Str) -> Tile {
+  saved = json.decode<SavedWithMarks>(text)
+  Tile.from_edges(saved.scheme, saved.edges, saved.marks)
+}
+
+test "a tile that's saved with its marks comes back with its curves" {
+  tile = arch()
+  again = loaded(json.encode(SavedWithMarks {
+    scheme: tile.scheme,
+    edges: tile.edges,
+    marks: tile.marks,
+  }))
+
+  expect again == tile and again.outline() == tile.outline()
+}
+
+test "what was saved without marks loads as all sharp" {
+  var sharp = Tile(:square_slide)
+  sharp.set_bends(0, [at(60, -30)])
+  expect loaded(json.encode(Saved { scheme: :square_slide, edges: arch().edges })) == sharp
+  expect Tile.from_edges(:square_slide, arch().edges) == sharp and sharp != arch()
+}
+
+test "marks are refused if they differ from the partner's" {
+  var marks = copy arch().marks
+  marks[each(0, 2)][1] = :sharp
+  expect Tile.from_edges(:square_slide, arch().edges, marks) fails :does_not_fit
+}
+
+test "marks are refused if a corner is smooth, even on both partners" {
+  var marks = copy arch().marks
+  corner = each(0, 2)
+  marks[0][corner] = :smooth
+  marks[2][2 - corner] = :smooth
+  expect Tile.from_edges(:square_slide, arch().edges, marks) fails :does_not_fit
+}
+
+test "marks are refused if there isn't one for each point" {
+  tile = arch()
+  (edges, marks) = (tile.edges, tile.marks)
+  expect Tile.from_edges(:square_slide, edges, marks[..each(0, 3)]) fails :does_not_fit
+  expect Tile.from_edges(:square_slide, edges, marks + [marks[0]]) fails :does_not_fit
+
+  misfit = List.filled(each(0, 1, 3), Mark.sharp)
+  expect Tile.from_edges(:square_slide, edges, [
+    marks[0],
+    misfit,
+    marks[2],
+    misfit,
+  ]) fails :does_not_fit
+}
+
+test "a loaded tile is judged by its curves" {
+  var tile = arch()
+  tile.set_bends(1, [at(90, -18)])
+  expect Tile.from_edges(tile.scheme, tile.edges, tile.marks) == tile
+  expect Tile.from_edges(tile.scheme, tile.edges) fails :touches_itself(_)
 }
