@@ -22,6 +22,17 @@ pub fn nearest_segment(
   PointId { ..start, index: start.index + 1 }
 }
 
+// The piece of `edges` that holds a segment of their `curves`. No point is in an outline twice, so
+// a point of a curve that's at a placed point is that point.
+pub fn piece_with(segment: PointId, edges: [List<Point>], curves: [List<Point>]) -> PointId {
+  var index = 1
+  for point in curves[segment.edge][1..segment.index] {
+    if point == edges[segment.edge][index] { index += 1 }
+  }
+
+  PointId { ..segment, index }
+}
+
 // The start of the segment that measures least, if that's within the radius.
 fn nearest(
   edges: [List<Point>],

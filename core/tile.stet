@@ -12,7 +12,7 @@ import ./layout { Link, is_paired, layout_of }
 import ./outline {
   Contact, find_contact, following, is_in_range, is_real, is_simple, max_coordinate,
 }
-import ./picking { PointId, nearest_point, nearest_segment }
+import ./picking { PointId, nearest_point, nearest_segment, piece_with }
 import ./placements {
   Extremes, Placement, Window, WindowError, colors_differ, covering, drawn_copy_may_show,
   is_drawn_in, is_genuine, is_sound, lists, may_show, share_an_edge, view_of,
@@ -185,14 +185,16 @@ pub fn Tile.placements(self, window: Window, max_tiles: Size = 1_000_000) -> Lis
   placements
 }
 
-// The closest point within `radius` of a position, for move_point or remove_point.
+// The closest placed point within `radius` of a position, for move_point or remove_point.
 pub fn Tile.point_near(self, position: Position, radius: F64) -> PointId? {
   nearest_point(@edges, @grid(), position, radius)
 }
 
-// The closest segment within `radius` of a position, as the id with which add_point splits it.
+// The piece whose outline is closest to a position, if that's within `radius`, as the id with which
+// add_point splits it.
 pub fn Tile.segment_near(self, position: Position, radius: F64) -> PointId? {
-  nearest_segment(@edges, @grid(), position, radius)
+  segment = try nearest_segment(@drawn_edges(), @grid(), position, radius)
+  if @curves is some(curves) { piece_with(segment, @edges, curves) } else { segment }
 }
 
 // Replaces all of an edge's bends, and its partner's with their copies. `marks` has one for each

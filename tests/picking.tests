@@ -1,6 +1,6 @@
 import interlock { Grid, Point, Position, Scheme, Tile, Window }
 import random
-import ./helpers { at, id, mangled }
+import ./helpers { arch, at, id, mangled }
 
 test "the closest point within the radius is picked" {
   var tile = Tile(:square_slide)
@@ -100,4 +100,20 @@ test "a click on any copy's segment adds a point to the tile" {
   spot = tile.segment_near(tile.grid().position(point), 1.0) else panic("it's on the segment")
   tile.add_point(spot, point)
   expect tile.edges[1][..3] == [from, point, to]
+}
+
+test "a curve's own points can't be picked" {
+  tile = arch()
+  expect tile.point_near(Position { x: 28_672.0, y: -20_625.0 }, 100.0) is none
+  expect tile.point_near(tile.grid().position(tile.outline()[5]), 100.0) is none
+  expect tile.point_near(Position { x: 60_000.0, y: 90_050.0 }, 100.0) == id(2, 1)
+}
+
+test "a curved piece is picked where it's drawn, and named by the id that splits it" {
+  tile = arch()
+  expect tile.segment_near(Position { x: 28_672.0, y: -20_625.0 }, 100.0) == id(0, 1)
+  expect tile.segment_near(Position { x: 91_328.0, y: -20_625.0 }, 100.0) == id(0, 2)
+  expect tile.segment_near(Position { x: 28_672.0, y: 99_375.0 }, 100.0) == id(2, 2)
+  expect tile.segment_near(Position { x: 120_000.0, y: 60_000.0 }, 100.0) == id(1, 1)
+  expect tile.segment_near(Position { x: 30_000.0, y: -15_000.0 }, 100.0) is none
 }
