@@ -211,7 +211,6 @@ pub fn Tile.set_bends(edit self, edge: Int, bends: [Point], marks: [Mark]? = non
 
   before = @path(edge)
   if marks is some(given) and given.size != bends.size { fail :does_not_fit }
-  if not bends.all(is_in_range) { fail :out_of_range }
   path = [before[0]] + bends + [before[before.size - 1]]
   path_marks = if marks is some(given) {
     [Mark.sharp] + given + [Mark.sharp]
@@ -219,20 +218,43 @@ pub fn Tile.set_bends(edit self, edge: Int, bends: [Point], marks: [Mark]? = non
     List.filled(path.size, Mark.sharp)
   }
 
+  self = @with_edge(edge, path, path_marks)
+}
+
+// This tile with new points and marks on one edge, and their copies on its partner.
+fn Tile.with_edge(
+  self,
+  edge: Int,
+  take path: List<Point>,
+  take path_marks: List<Mark>,
+  max_points: Size = max_curved_points,
+) -> Tile fails Refusal {
+  proved require 0 <= edge < @edges.size, has_same_ends(@edges[edge], path)
+  proved require path_marks.size == path.size, max_points <= max_curved_points
+  proved require path_marks[0] is :sharp, path_marks[path.size - 1] is :sharp
+  claim if succeeds { has_new_edge(self, result, edge, old path, old path_marks) }
+  claim if succeeds and result.curves is some(curves) { joined(curves).size <= max_points }
+  claim if fails and max_points == max_curved_points {
+    every other: Tile {
+      not has_new_edge(self, other, edge, old path, old path_marks)
+    }
+  }
+
+  if not path.all(is_in_range) { fail :out_of_range }
   link = @links()[edge]
-  var edges = copy @edges, all_marks = copy @marks
+  var edges = copy @edges, marks = copy @marks
   edges[link.partner] = carried(path, link)
   edges[edge] = path
-  all_marks[link.partner] = carried_marks(path_marks, link)
-  all_marks[edge] = path_marks
+  marks[link.partner] = carried_marks(path_marks, link)
+  marks[edge] = path_marks
   proof new_bends_fit(@edges, edges, @links(), edge)
   prove every other: Tile {
-    if has_new_bends(self, other, edge, bends, wanted) { other.edges == edges }
+    if has_new_edge(self, other, edge, edges[edge], marks[edge]) { other.edges == edges }
   } by {
     copies_agree(edges[edge], link, other.edges[link.partner], edges[link.partner])
   }
 
-  self = checked_tile(@scheme, edges, all_marks)
+  checked_tile(@scheme, edges, marks, max_points)
 }
 
 // Adds a point just before the one that `id` names, so that `id` then names the new point. It's
@@ -361,9 +383,10 @@ pub fn Tile.mark_bends(edit self, edge: Int, marks: [Mark]) fails Refusal {
   @set_bends(edge, copy path[1..path.size - 1], marks)
 }
 
-// Replaces each segment of an edge with `repeats` copies of a rule, end to end. Each further round
-// applies the rule to every segment that the last one made. The size grows quickly with the rounds,
-// so it's refused if the outline would have more than `max_points`.
+// Replaces the straight line between each two placed points of an edge with `repeats` copies of a
+// rule, end to end. Each further round applies the rule to every line that the last one made. The
+// new bends get `mark`, and smooth ones draw waves. The size grows quickly with the rounds, so it's
+// refused if the outline would have more than `max_points`.
 pub fn Tile.zigzag(
   edit self,
   edge: Int,
@@ -371,6 +394,7 @@ pub fn Tile.zigzag(
   repeats: Repeats = 1,
   rounds: Size = 1,
   max_points: Size = 1_000_000,
+  mark: Mark = :sharp,
 ) fails Refusal {
   claim if fails { identical(self, old self) }
   claim if succeeds { changes_only_pair(old self, self, edge) }
@@ -379,15 +403,20 @@ pub fn Tile.zigzag(
   }
 
   path = @path(edge)
-  growth = rule.growth(repeats, rounds) else fail :too_many_points(max_points)
+  will_curve = @curves is not none or (mark is :smooth and not rule.does_nothing(rounds))
+  limit = if will_curve { min(max_points, max_curved_points) } else { max_points }
+  growth = rule.growth(repeats, rounds) else fail :too_many_points(limit)
 
-  // The edge and its partner grow alike.
+  // The edge and its partner grow alike. This only counts the placed points, so as not to make too
+  // many of those. The curves' points are counted once they're traced.
   growing = 2 * (path.size - 1)
   others = point_count(@edges) - growing
-  if growth > (max_points - others) / growing { fail :too_many_points(max_points) }
+  if growth > (limit - others) / growing { fail :too_many_points(limit) }
 
   points = rule.applied(path, @grid(), repeats, rounds) else fail :out_of_range
-  @set_bends(edge, points[1..points.size - 1])
+  var marks = List.filled(points.size, mark)
+  for index, kept in @marks[edge] { marks[index * growth] = kept }
+  self = @with_edge(edge, points, marks, limit)
 }
 
 fn Tile.path(self, edge: Int) -> [Point] fails Refusal {
@@ -427,9 +456,15 @@ fn carried_marks(marks: [Mark], link: Link) -> List<Mark> {
 
 fn has_curves(marks: [List<Mark>]) -> Bool { marks.any(edge_marks => edge_marks.has(:smooth)) }
 
-// Makes the tile that has these edges and marks, if its outline is sound.
-fn checked_tile(scheme: Scheme, take edges: List<List<Point>>, take marks: List<List<Mark>>) -> Tile
-    fails Refusal {
+// Makes the tile that has these edges and marks, if its outline is sound. `max_points` only limits
+// a tile that has curves.
+fn checked_tile(
+  scheme: Scheme,
+  take edges: List<List<Point>>,
+  take marks: List<List<Mark>>,
+  max_points: Size = max_curved_points,
+) -> Tile fails Refusal {
+  proved require max_points <= max_curved_points
   proved require is_closed(edges), partners_match(edges, layout_of(scheme).links)
   proved require marks_fit(edges, marks, layout_of(scheme).links)
 
@@ -439,8 +474,8 @@ fn checked_tile(scheme: Scheme, take edges: List<List<Point>>, take marks: List<
   }
 
   if not edges.all(path => path.all(is_in_range)) { fail :out_of_range }
-  curves = traced_edges(scheme, edges, marks) else fail :too_many_points(max_curved_points)
-  if point_count(curves) > max_curved_points { fail :too_many_points(max_curved_points) }
+  curves = traced_edges(scheme, edges, marks) else fail :too_many_points(max_points)
+  if point_count(curves) > max_points { fail :too_many_points(max_points) }
   check_outline(curves)
   Tile { scheme, edges, marks, curves }
 }

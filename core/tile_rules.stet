@@ -113,6 +113,12 @@ pub spec fn has_new_bends(
     and after.marks[edge] == [Mark.sharp] + marks + [Mark.sharp]
 }
 
+spec fn has_new_edge(before: Tile, after: Tile, edge: Int, path: [Point], marks: [Mark]) -> Bool {
+  changes_only_pair(before, after, edge)
+    and after.edges[edge] == path
+    and after.marks[edge] == marks
+}
+
 // The scheme is the same, and so are the points and marks of every edge but this one and its
 // partner.
 pub spec fn changes_only_pair(before: Tile, after: Tile, edge: Int) -> Bool {

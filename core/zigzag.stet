@@ -39,7 +39,7 @@ fn from_pairs(pairs: [(F64, F64)]) -> Zigzag {
 pub type Repeats = Int where it >= 1
 
 // With nothing to draw, a segment isn't even cut into its repeats.
-fn Zigzag.does_nothing(self, rounds: Size) -> Bool { rounds == 0 or @bends.is_empty() }
+internal fn Zigzag.does_nothing(self, rounds: Size) -> Bool { rounds == 0 or @bends.is_empty() }
 
 // How many segments each one becomes, or none if that's more than an Int holds.
 internal fn Zigzag.growth(self, repeats: Repeats, rounds: Size) -> Int? {

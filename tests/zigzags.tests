@@ -1,5 +1,5 @@
-import interlock { Offset, Point, Position, Scheme, Tile, Zigzag }
-import ./helpers { at, twice_area }
+import interlock { Mark, Offset, Point, Position, Scheme, Tile, Zigzag }
+import ./helpers { arch, at, passes, twice_area }
 
 fn peak(out: F64) -> Zigzag { Zigzag { bends: [Offset { along: 0.5, out }] } }
 
@@ -146,4 +146,68 @@ test "a comb of long, slanting teeth is drawn without a long wait" {
   var tile = Tile(:diamond_flip)
   tile.zigzag(0, peak(15_000.0), repeats: 30_000)
   expect tile.outline().size == 120_002
+}
+
+test "a smooth zigzag draws a wave" {
+  var tile = Tile(:square_slide)
+  tile.zigzag(0, Zigzag.lightning(), mark: :smooth)
+  expect tile.edges[0] == [at(0, 0), at(30, -15), at(90, 15), at(120, 0)]
+  expect tile.marks[0] == [:sharp, :smooth, :smooth, :sharp]
+  expect passes(tile, 14_422, -11_346) and passes(tile, 60_000, 0) and passes(tile, 105_578, 11_346)
+}
+
+test "a zigzag is laid between the placed points, which keep their marks" {
+  (kept, mark, repeats, rounds) = (each(Mark.all), each(Mark.all), each(1, 2), each(1, 2))
+  var tile = Tile(:square_slide), straight = Tile(:square_slide)
+  tile.set_bends(0, [at(40, -5), at(80, -5)], [kept, :sharp])
+  straight.set_bends(0, [at(40, -5), at(80, -5)])
+  tile.zigzag(0, Zigzag.lightning(), repeats, rounds, mark: mark)
+  straight.zigzag(0, Zigzag.lightning(), repeats, rounds)
+
+  expect tile.edges == straight.edges
+  expect tile.marks[0] == tile.edges[0].map(point => {
+    if point == at(40, -5) { return kept }
+    if [at(0, 0), at(80, -5), at(120, 0)].has(point) { Mark.sharp } else { mark }
+  })
+}
+
+test "a wave is refused by a limit that the sharp zigzag is within" {
+  var tile = Tile(:square_slide)
+  expect tile.zigzag(0, Zigzag.lightning(), max_points: 20, mark: :smooth) fails :too_many_points(
+    20
+  )
+  expect tile == Tile(:square_slide)
+  tile.zigzag(0, Zigzag.lightning(), max_points: 20)
+}
+
+test "max_points is exact with curves, on the zigzag's edge or on another" {
+  (edge, mark, rounds) = (each(0, 1), each(Mark.all), each(0, 1))
+  var unlimited = arch(), tile = arch()
+  rule = Zigzag.lightning()
+  unlimited.zigzag(edge, rule, rounds: rounds, mark: mark)
+  size = unlimited.outline().size
+  expect tile.zigzag(edge, rule, 1, rounds, size - 1, mark) fails :too_many_points(_)
+  tile.zigzag(edge, rule, 1, rounds, size, mark)
+  expect tile == unlimited
+}
+
+test "a wave whose curves need too many points is refused without a long wait" {
+  var tile = Tile(:square_slide)
+  max_points = each(1_000_000, 1 << 50)
+  expect tile.zigzag(0, peak(1e8), 20_000, 1, max_points, :smooth) fails :too_many_points(1_000_000)
+  expect tile == Tile(:square_slide)
+}
+
+test "a large max_points doesn't lift the limit on a tile with curves" {
+  var (tile, mark) = each((arch(), Mark.sharp), (Tile(:square_slide), Mark.smooth))
+  expect tile.zigzag(1, peak(0.1), 1, 40, 1 << 50, mark) fails :too_many_points(1_000_000)
+}
+
+test "a tile with no smooth bend may have more than a million points, and then can't get one" {
+  set_time_limit(120s)
+  var tile = Tile(:square_slide)
+  tile.zigzag(0, Zigzag.battlement(), repeats: 2, rounds: 6, max_points: 2_000_000)
+  expect tile.outline().size == 1_048_578
+  expect tile.set_bends(1, [at(120, 60)], [:smooth]) fails :too_many_points(1_000_000)
+  tile.zigzag(0, Zigzag.battlement(), rounds: 0, max_points: 2_000_000, mark: :smooth)
 }
