@@ -1,4 +1,4 @@
-import interlock { Point, PointId, Position, Scheme, Tile, Transform }
+import interlock { Mark, Point, PointId, Position, Scheme, Tile, Transform }
 import random
 
 // A point, in thousands of steps. A starting tile is about 120 of those across.
@@ -34,6 +34,24 @@ pub fn mangled(scheme: Scheme, seed: u64) -> Tile {
   var tile = Tile(scheme), rng = random.new(seed)
   for _ in 0..200 {
     edit_at_random(edit tile, edit rng) catch _ {}
+  }
+
+  tile
+}
+
+// The same, but a third of the edits mark a point, mostly as smooth.
+pub fn edit_curves_at_random(edit tile: Tile, edit rng: random.Rng) {
+  if rng.below(3) > 0 { return edit_at_random(edit tile, edit rng) }
+  edge = rng.below(tile.edges.size)
+  mark = if rng.below(4) > 0 { Mark.smooth } else { Mark.sharp }
+  tile.mark_bend(id(edge, 1 + rng.below(tile.edges[edge].size - 1)), mark)
+}
+
+// A tile with bends of both kinds.
+pub fn curvy(scheme: Scheme, seed: u64) -> Tile {
+  var tile = Tile(scheme), rng = random.new(seed)
+  for _ in 0..100 {
+    edit_curves_at_random(edit tile, edit rng) catch _ {}
   }
 
   tile

@@ -1,6 +1,6 @@
 import interlock { Placement, Point, Position, Scheme, Tile, Window }
 import random
-import ./helpers { mangled }
+import ./helpers { curvy, mangled }
 
 fn window_at(x: F64, y: F64, width: F64, height: F64) -> Window { Window { x, y, width, height } }
 
@@ -26,7 +26,14 @@ fn holds(shape: [Position], spot: Position) -> Bool {
 }
 
 test "each spot of a window is in exactly one tile, however the tile was edited" {
-  tile = mangled(each(Scheme.all), each(1, 2, 3))
+  expect_one_tile_at_each_spot(mangled(each(Scheme.all), each(1, 2, 3)))
+}
+
+test "each spot of a window is in exactly one curved tile" {
+  expect_one_tile_at_each_spot(curvy(each(Scheme.all), 6))
+}
+
+fn expect_one_tile_at_each_spot(tile: Tile) {
   window = each(
     window_at(-250_000.5, -130_000.25, 500_000.0, 400_000.0),
     window_at(7e11, -3e11, 10.0, 900_000.0),
