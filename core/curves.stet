@@ -22,8 +22,16 @@ pub fn is_curved(marks: [Mark], end: Int) -> Bool {
 // An edge's placed points, with the points of its curves between them. It's none if there would be
 // more than `max_curved_points`.
 pub fn traced(path: [Point], marks: [Mark], grid: Grid) -> List<Point>? {
+  proved require path.size >= 2
+  claim if result is some(trace) { runs_through(trace, path) }
+
   var points: List<Point> = [path[0]]
   for end in 1..path.size {
+    invariant points.size >= end
+      and points[0] == path[0]
+      and points[points.size - 1] == path[end - 1]
+    invariant every done in 0..end { points.has(path[done]) }
+
     // A piece with no length keeps both of its ends, so that the outline check refuses it.
     if is_curved(marks, end) and path[end - 1] != path[end] {
       points.extend(curve_of(path, marks, grid, end).flattened(grid)[1..])
@@ -37,11 +45,21 @@ pub fn traced(path: [Point], marks: [Mark], grid: Grid) -> List<Point>? {
   points
 }
 
+// A trace has all of an edge's placed points, and starts and ends at its corners.
+pub spec fn runs_through(trace: [Point], path: [Point]) -> Bool {
+  trace.size >= path.size >= 2
+    and trace[0] == path[0]
+    and trace[trace.size - 1] == path[path.size - 1]
+    and every point in path { trace.has(point) }
+}
+
 // A cubic Bézier curve.
 data Curve { from: Point, from_handle: Point, to_handle: Point, to: Point }
 
 // The curved piece that ends at `end`.
 fn curve_of(path: [Point], marks: [Mark], grid: Grid, end: Int) -> Curve {
+  claim result.from == path[end - 1] and result.to == path[end]
+
   (from, to) = (grid.position(path[end - 1]), grid.position(path[end]))
   reach = distance(from, to) / 3.0
   var from_handle = from, to_handle = to
@@ -86,6 +104,8 @@ fn distance(a: Position, b: Position) -> F64 {
 
 // Points along the curve, with both of its ends.
 fn Curve.flattened(self, grid: Grid) -> List<Point> {
+  claim result.size > 0 and result[0] == @from and result[result.size - 1] == @to
+
   count = @segment_count(grid)
   var points = List.filled_by(count + 1, step => @point_at(step, count))
 
@@ -97,6 +117,8 @@ fn Curve.flattened(self, grid: Grid) -> List<Point> {
 // If a curve is cut into n equal spans of its parameter, none sags by more than 3/4 of its larger
 // second difference, over n squared. This is the least n for which that's within `max_sag`.
 fn Curve.segment_count(self, grid: Grid) -> Size {
+  claim result >= 1
+
   bend_squared = max(
     squared_second_difference(grid, @from, @from_handle, @to_handle),
     squared_second_difference(grid, @from_handle, @to_handle, @to),
@@ -118,6 +140,10 @@ fn squared_second_difference(grid: Grid, a: Point, b: Point, c: Point) -> i128 {
 
 // Where the curve's parameter is `step` parts in `count`, with each coordinate rounded.
 fn Curve.point_at(self, step: Int, count: Int) -> Point {
+  proved require count >= 1
+  claim if step == 0 { result == @from }
+  claim if step == count { result == @to }
+
   Point {
     x: rounded_blend(@from.x, @from_handle.x, @to_handle.x, @to.x, step, count),
     y: rounded_blend(@from.y, @from_handle.y, @to_handle.y, @to.y, step, count),
@@ -125,6 +151,10 @@ fn Curve.point_at(self, step: Int, count: Int) -> Point {
 }
 
 fn rounded_blend(a: i128, b: i128, c: i128, d: i128, step: i128, count: i128) -> Int {
+  proved require count >= 1
+  claim if step == 0 { result == a }
+  claim if step == count { result == d }
+
   rest = count - step
   total = rest * rest * (rest * a + 3 * step * b) + step * step * (3 * rest * c + step * d)
   whole = count * count * count

@@ -6,7 +6,7 @@ part area, tile_rules
 import ./cell { Address, Site, placed, site_across }
 import ./coloring { ColorCount, color_changes_across, color_of, colors_repeat }
 import ./corners { are_linked, ends_match, with_corner_at }
-import ./curves { Mark, is_curved, max_curved_points, traced }
+import ./curves { Mark, is_curved, max_curved_points, runs_through, traced }
 import ./lattice { Grid, Point, Position, Transform, flips, maps }
 import ./layout { Link, is_paired, layout_of }
 import ./outline {
@@ -18,7 +18,7 @@ import ./placements {
   is_drawn_in, is_genuine, is_sound, lists, may_show, share_an_edge, view_of,
 }
 import ./scheme { Scheme }
-import ./zigzag { Repeats, Zigzag, zigzagged }
+import ./zigzag { Repeats, Zigzag, is_spread, stride_of, zigzag_spreads, zigzagged }
 
 // The edges run counterclockwise. Each lists its points from one corner to the next, with both
 // corners. The points between those are its bends. `marks` has a mark for each point of `edges`.
@@ -112,7 +112,12 @@ pub fn Tile.from_edges(
 
     if not path.all(is_in_range) { fail :out_of_range }
     if path[path.size - 1] != edges[following(edge, edges.size)][0] { fail :does_not_fit }
-    if edges[links[edge].partner] != carried(path, links[edge]) { fail :does_not_fit }
+    copies = carried(path, links[edge])
+    prove if matches_partner(edges, links, edge) { edges[links[edge].partner] == copies } by {
+      copies_agree(path, links[edge], edges[links[edge].partner], copies)
+    }
+
+    if edges[links[edge].partner] != copies { fail :does_not_fit }
   }
 
   if marks is some(given) {
@@ -121,6 +126,14 @@ pub fn Tile.from_edges(
   }
 
   all_sharp = edges.map(path => List.filled(path.size, Mark.sharp))
+  prove every tile: Tile {
+    if tile.edges == edges and are_all_sharp(tile.marks) { tile.marks == all_sharp }
+  } by {
+    prove every edge in 0..edges.size { tile.marks[edge] == all_sharp[edge] } by {
+      prove fits_edge(tile.edges, tile.marks, layout_of(tile.scheme).links, edge)
+    }
+  }
+
   checked_tile(scheme, edges, all_sharp)
 }
 
@@ -230,11 +243,11 @@ fn Tile.with_edge(
   max_points: Size = max_curved_points,
 ) -> Tile fails Refusal {
   proved require 0 <= edge < @edges.size, has_same_ends(@edges[edge], path)
-  proved require path_marks.size == path.size, max_points <= max_curved_points
+  proved require path_marks.size == path.size
   proved require path_marks[0] is :sharp, path_marks[path.size - 1] is :sharp
   claim if succeeds { has_new_edge(self, result, edge, old path, old path_marks) }
   claim if succeeds and result.curves is some(curves) { joined(curves).size <= max_points }
-  claim if fails and max_points == max_curved_points {
+  claim if fails and max_points >= max_curved_points {
     every other: Tile {
       not has_new_edge(self, other, edge, old path, old path_marks)
     }
@@ -248,10 +261,14 @@ fn Tile.with_edge(
   marks[link.partner] = carried_marks(path_marks, link)
   marks[edge] = path_marks
   proof new_bends_fit(@edges, edges, @links(), edge)
+  proof new_marks_fit(@edges, @marks, edges, marks, @links(), edge)
   prove every other: Tile {
-    if has_new_edge(self, other, edge, edges[edge], marks[edge]) { other.edges == edges }
+    if has_new_edge(self, other, edge, edges[edge], marks[edge]) {
+      other.edges == edges and other.marks == marks
+    }
   } by {
     copies_agree(edges[edge], link, other.edges[link.partner], edges[link.partner])
+    marks_agree(marks[edge], link, other.marks[link.partner], marks[link.partner])
   }
 
   checked_tile(@scheme, edges, marks, max_points)
@@ -326,7 +343,7 @@ fn Tile.move_corner(edit self, corner: Size, to: Point) fails Refusal {
   }
 
   proof new_corners_fit(@edges, edges, @links(), corners)
-  self = checked_tile(@scheme, edges, @marks)
+  self = checked_tile(@scheme, edges, copy @marks)
 }
 
 // Whether a point is a corner that the pattern turns about, and so can't be dragged.
@@ -379,8 +396,10 @@ pub fn Tile.mark_bends(edit self, edge: Int, marks: [Mark]) fails Refusal {
     @edges == old @edges and changes_only_pair(old self, self, edge)
   }
 
+  spec before = self
   path = @path(edge)
   @set_bends(edge, copy path[1..path.size - 1], marks)
+  proof same_path_same_edges(before, self, edge)
 }
 
 // Replaces the straight line between each two placed points of an edge with `repeats` copies of a
@@ -402,6 +421,12 @@ pub fn Tile.zigzag(
     @edges[edge] == zigzagged((old @edges)[edge], @grid(), rule, repeats, rounds)
   }
 
+  // The old points keep their marks, and all the others have the new one.
+  spec stride = stride_of(rule, repeats, rounds)
+  claim if succeeds { is_spread((old @edges)[edge], @edges[edge], stride) }
+  claim if succeeds { is_padded((old @marks)[edge], @marks[edge], stride, mark) }
+  claim if succeeds and @curves is some(curves) { joined(curves).size <= max_points }
+
   path = @path(edge)
   will_curve = @curves is not none or (mark is :smooth and not rule.does_nothing(rounds))
   limit = if will_curve { min(max_points, max_curved_points) } else { max_points }
@@ -414,9 +439,9 @@ pub fn Tile.zigzag(
   if growth > (limit - others) / growing { fail :too_many_points(limit) }
 
   points = rule.applied(path, @grid(), repeats, rounds) else fail :out_of_range
-  var marks = List.filled(points.size, mark)
-  for index, kept in @marks[edge] { marks[index * growth] = kept }
-  self = @with_edge(edge, points, marks, limit)
+  proof zigzag_spreads(path, @grid(), rule, repeats, rounds)
+  marks = padded(@marks[edge], growth, mark)
+  self = @with_edge(edge, points, marks, max_points)
 }
 
 fn Tile.path(self, edge: Int) -> [Point] fails Refusal {
@@ -451,10 +476,26 @@ fn carried(path: [Point], link: Link) -> List<Point> {
 
 // An edge's marks as its partner has them.
 fn carried_marks(marks: [Mark], link: Link) -> List<Mark> {
+  claim marks_follow(marks, link, result)
+
   if link.transform.is_flip() { copy marks } else { marks.reversed() }
 }
 
-fn has_curves(marks: [List<Mark>]) -> Bool { marks.any(edge_marks => edge_marks.has(:smooth)) }
+// Spreads marks out to every `stride`th index, with `filler` between them.
+fn padded(marks: [Mark], stride: Int, filler: Mark) -> List<Mark> {
+  proved require marks.size >= 1, stride >= 1
+  claim is_padded(marks, result, stride, filler)
+
+  List.filled_by((marks.size - 1) * stride + 1, index => {
+    if index % stride == 0 { marks[index / stride] } else { filler }
+  })
+}
+
+fn has_curves(marks: [List<Mark>]) -> Bool {
+  claim result == not are_all_sharp(marks)
+
+  marks.any(edge_marks => edge_marks.has(:smooth))
+}
 
 // Makes the tile that has these edges and marks, if its outline is sound. `max_points` only limits
 // a tile that has curves.
@@ -464,9 +505,18 @@ fn checked_tile(
   take marks: List<List<Mark>>,
   max_points: Size = max_curved_points,
 ) -> Tile fails Refusal {
-  proved require max_points <= max_curved_points
   proved require is_closed(edges), partners_match(edges, layout_of(scheme).links)
   proved require marks_fit(edges, marks, layout_of(scheme).links)
+  claim if succeeds {
+    result.scheme == scheme and result.edges == old edges and result.marks == old marks
+  }
+
+  claim if succeeds and result.curves is some(curves) { joined(curves).size <= max_points }
+  claim if fails and max_points >= max_curved_points {
+    every tile: Tile {
+      tile.scheme != scheme or tile.edges != old edges or tile.marks != old marks
+    }
+  }
 
   if not has_curves(marks) {
     check_outline(edges)
@@ -474,8 +524,9 @@ fn checked_tile(
   }
 
   if not edges.all(path => path.all(is_in_range)) { fail :out_of_range }
-  curves = traced_edges(scheme, edges, marks) else fail :too_many_points(max_points)
-  if point_count(curves) > max_points { fail :too_many_points(max_points) }
+  limit = min(max_points, max_curved_points)
+  curves = traced_edges(scheme, edges, marks) else fail :too_many_points(limit)
+  if point_count(curves) > limit { fail :too_many_points(limit) }
   check_outline(curves)
   Tile { scheme, edges, marks, curves }
 }
@@ -485,20 +536,49 @@ fn checked_tile(
 // Rounding a turned curve doesn't give the turned copy of the rounded one. So only the first of
 // two partners is traced, whichever was edited.
 fn traced_edges(scheme: Scheme, edges: [List<Point>], marks: [List<Mark>]) -> List<List<Point>>? {
+  proved require is_closed(edges), partners_match(edges, layout_of(scheme).links)
+  claim if result is some(curves) {
+    is_closed(curves)
+      and partners_match(curves, layout_of(scheme).links)
+      and every edge in 0..edges.size { runs_through(curves[edge], edges[edge]) }
+  }
+
   layout = layout_of(scheme)
   var traces = List<List<Point>>()
   for edge, link in layout.links {
+    invariant traces.size == edge
+    invariant every done in 0..edge { runs_through(traces[done], edges[done]) }
+    invariant every done in 0..edge {
+      partner = layout.links[done].partner
+      if partner < done {
+        is_copy(traces[partner], layout.links[partner], traces[done])
+      }
+    }
+
     if link.partner < edge {
-      traces.push(carried(traces[link.partner], layout.links[link.partner]))
+      trace = carried(traces[link.partner], layout.links[link.partner])
+      proof copy_runs_through(
+        traces[link.partner],
+        edges[link.partner],
+        layout.links[link.partner],
+        trace,
+        edges[edge],
+      )
+      traces.push(trace)
     } else {
       traces.push(try traced(edges[edge], marks[edge], layout.grid))
     }
   }
 
+  proof traces_fit(edges, traces, layout.links)
   traces
 }
 
-fn point_count(edges: [List<Point>]) -> Int { edges.sum(path => path.size - 1) }
+fn point_count(edges: [List<Point>]) -> Int {
+  claim if is_closed(edges) { result == joined(edges).size }
+
+  edges.sum(path => path.size - 1)
+}
 
 fn outline_of(edges: [List<Point>]) -> List<Point> {
   claim result == joined(edges)

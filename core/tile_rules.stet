@@ -77,6 +77,11 @@ pub spec fn marks_or_sharp(marks: [Mark]?, count: Int) -> [Mark] {
   if marks is some(given) { given } else { range_list(0, count).map(_ => Mark.sharp) }
 }
 
+pub spec fn is_padded(before: [Mark], after: [Mark], stride: Int, filler: Mark) -> Bool {
+  is_spread(before, after, stride)
+    and every index, mark in after { index % stride == 0 or mark == filler }
+}
+
 // A tile's edges as its outline has them.
 pub spec fn drawn(edges: [List<Point>], curves: List<List<Point>>?) -> [List<Point>] {
   if curves is some(traces) { traces } else { edges }
@@ -193,6 +198,87 @@ proof fn new_bends_fit(before: [List<Point>], after: [List<Point>], links: [Link
   copies_back(after[edge], after[partner], links, edge)
 }
 
+proof fn same_path_same_edges(before: Tile, after: Tile, edge: Int) {
+  require changes_only_pair(before, after, edge), after.edges[edge] == before.edges[edge]
+  claim after.edges == before.edges
+
+  link = layout_of(before.scheme).links[edge]
+  copies_agree(before.edges[edge], link, before.edges[link.partner], after.edges[link.partner])
+}
+
+proof fn marks_agree(marks: [Mark], link: Link, a: [Mark], b: [Mark]) {
+  require marks_follow(marks, link, a), marks_follow(marks, link, b)
+  claim a == b
+
+  prove every index in 0..marks.size { a[index] == b[index] } by {
+    from = marks[if flips(link.transform) { index } else { marks.size - 1 - index }]
+    prove from == a[index] and from == b[index]
+  }
+}
+
+proof fn new_marks_fit(
+  old_edges: [List<Point>],
+  before: [List<Mark>],
+  edges: [List<Point>],
+  after: [List<Mark>],
+  links: [Link],
+  edge: Int,
+) {
+  require marks_fit(old_edges, before, links),
+    partners_match(edges, links),
+    old_edges.size == links.size
+  require every any_edge in 0..links.size { is_paired(links, any_edge) }
+  require fits_edge(edges, after, links, edge)
+  require every other in 0..after.size {
+    other == edge
+      or other == links[edge].partner
+      or (after[other] == before[other] and edges[other] == old_edges[other])
+  }
+
+  claim marks_fit(edges, after, links)
+
+  prove fits_edge(edges, after, links, links[edge].partner)
+}
+
+proof fn copy_runs_through(
+  trace: [Point],
+  path: [Point],
+  link: Link,
+  other_trace: [Point],
+  other_path: [Point],
+) {
+  require runs_through(trace, path),
+    is_copy(trace, link, other_trace),
+    is_copy(path, link, other_path)
+  claim runs_through(other_trace, other_path)
+
+  prove every index in 0..path.size { other_trace.has(other_path[index]) } by {
+    point = path[if flips(link.transform) { index } else { path.size - 1 - index }]
+    prove maps(link.transform, point, other_path[index])
+    if trace.find(point) is some(at) {
+      prove other_trace[if flips(link.transform) { at } else { trace.size - 1 - at }]
+        == other_path[index]
+    }
+  }
+}
+
+proof fn traces_fit(edges: [List<Point>], traces: [List<Point>], links: [Link]) {
+  require is_closed(edges), traces.size == edges.size == links.size
+  require every edge in 0..links.size { is_paired(links, edge) }
+  require every edge in 0..links.size { runs_through(traces[edge], edges[edge]) }
+  require every edge in 0..links.size {
+    partner = links[edge].partner
+    if partner < edge { is_copy(traces[partner], links[partner], traces[edge]) }
+  }
+
+  claim is_closed(traces) and partners_match(traces, links)
+
+  prove every edge in 0..links.size { matches_partner(traces, links, edge) } by {
+    partner = links[edge].partner
+    if partner < edge { copies_back(traces[partner], traces[edge], links, partner) }
+  }
+}
+
 proof fn new_corners_fit(
   before: [List<Point>],
   after: [List<Point>],
@@ -203,6 +289,30 @@ proof fn new_corners_fit(
   require every edge in 0..after.size { has_new_ends(before, after, corners, edge) }
   require every edge in 0..links.size { ends_match(corners, links, edge) }
   claim is_closed(after) and partners_match(after, links)
+}
+
+// However two tiles were made, the same scheme, placed points and marks give the same outline.
+pub proof fn outline_has_no_history(a: Tile, b: Tile) {
+  require a.scheme == b.scheme, a.edges == b.edges, a.marks == b.marks
+  claim a == b and a.outline() == b.outline()
+}
+
+pub proof fn outline_has_every_placed_point(tile: Tile, edge: Int, index: Int) {
+  require 0 <= edge < tile.edges.size, 0 <= index < tile.edges[edge].size
+  claim tile.outline().has(tile.edges[edge][index])
+
+  edges = drawn(tile.edges, tile.curves)
+  prove edges[edge].has(tile.edges[edge][index])
+  if edges[edge].find(tile.edges[edge][index]) is some(at) { joined_has(edges, edge, at) }
+}
+
+// An edge's last point is there as the next one's first.
+proof fn joined_has(edges: [List<Point>], edge: Int, index: Int) {
+  require is_closed(edges), 0 <= edge < edges.size, 0 <= index < edges[edge].size
+  claim joined(edges).has(edges[edge][index])
+
+  prove leads_on(edges, edge)
+  prove joined(edges).has(edges[next_edge(edge, edges.size)][0])
 }
 
 // The harm, in the plane and with no word of views: a copy is drawn in the window, but not listed.

@@ -43,6 +43,8 @@ internal fn Zigzag.does_nothing(self, rounds: Size) -> Bool { rounds == 0 or @be
 
 // How many segments each one becomes, or none if that's more than an Int holds.
 internal fn Zigzag.growth(self, repeats: Repeats, rounds: Size) -> Int? {
+  claim if result is some(growth) { growth == stride_of(self, repeats, rounds) }
+
   if @does_nothing(rounds) { return 1 }
   (try (@bends.size + 1).checked_pow(rounds)).checked_mul(repeats)
 }

@@ -15,6 +15,88 @@ pub spec fn zigzagged(
   after_rounds(bent(path, grid, even_cuts(repeats)), grid, rule.bends, rounds)
 }
 
+// How many segments each one becomes, and so how far apart the old points end up.
+pub spec fn stride_of(rule: Zigzag, repeats: Repeats, rounds: Size) -> Int {
+  claim result >= 1
+
+  if rounds == 0 or rule.bends.size == 0 {
+    1
+  } else {
+    repeats * (rule.bends.size + 1).power(rounds)
+  }
+}
+
+// `after` has the items of `before` at every `stride`th index, from its first to its last.
+pub spec fn is_spread<T: Exact>(before: [T], after: [T], stride: Int) -> Bool {
+  stride >= 1 and after.size == (before.size - 1) * stride + 1 and every index in 0..before.size {
+    0 <= index * stride < after.size and identical(after[index * stride], before[index])
+  }
+}
+
+pub proof fn zigzag_spreads(
+  path: [Point],
+  grid: Grid,
+  rule: Zigzag,
+  repeats: Repeats,
+  rounds: Size,
+) {
+  require path.size >= 1
+  claim is_spread(
+    path,
+    zigzagged(path, grid, rule, repeats, rounds),
+    stride_of(rule, repeats, rounds),
+  )
+
+  cut = bent(path, grid, even_cuts(repeats))
+  bends_spread(path, grid, even_cuts(repeats))
+  rounds_spread(cut, grid, rule.bends, rounds)
+  spreads_multiply(
+    path,
+    cut,
+    after_rounds(cut, grid, rule.bends, rounds),
+    repeats,
+    (rule.bends.size + 1).power(rounds),
+  )
+}
+
+proof fn rounds_spread(path: [Point], grid: Grid, bends: [Offset], rounds: Int) {
+  require path.size >= 1, rounds >= 0
+  decreases rounds
+  claim is_spread(path, after_rounds(path, grid, bends, rounds), (bends.size + 1).power(rounds))
+
+  if rounds == 0 { return }
+  before = after_rounds(path, grid, bends, rounds - 1)
+  rounds_spread(path, grid, bends, rounds - 1)
+  bends_spread(before, grid, bends)
+  spreads_multiply(
+    path,
+    before,
+    bent(before, grid, bends),
+    (bends.size + 1).power(rounds - 1),
+    bends.size + 1,
+  )
+}
+
+proof fn bends_spread(path: [Point], grid: Grid, bends: [Offset]) {
+  require path.size >= 1
+  decreases path.size
+  claim is_spread(path, bent(path, grid, bends), bends.size + 1)
+
+  if path.size > 1 { bends_spread(path[..path.size - 1], grid, bends) }
+}
+
+proof fn spreads_multiply(a: [Point], b: [Point], c: [Point], first: Int, second: Int) {
+  require is_spread(a, b, first), is_spread(b, c, second)
+  claim is_spread(a, c, first * second)
+
+  prove every index in 0..a.size {
+    0 <= index * (first * second) < c.size and c[index * (first * second)] == a[index]
+  } by {
+    prove b[index * first] == a[index]
+    prove c[index * first * second] == b[index * first]
+  }
+}
+
 spec fn even_cuts(repeats: Repeats) -> [Offset] {
   range_list(1, repeats).map(cut => Offset { along: F64(cut) / F64(repeats), out: 0.0 })
 }
