@@ -3,6 +3,8 @@
 // A trace may be 10 steps from the true curve. Snapping the handles to the lattice takes up to one
 // of those, snapping the trace's own points another, and the lines between those points the rest.
 
+part curve_rules
+
 import ./lattice { Grid, Point, Position }
 
 // Whether the outline turns at a placed point, or curves through it.
@@ -105,9 +107,17 @@ fn distance(a: Position, b: Position) -> F64 {
 // Points along the curve, with both of its ends.
 fn Curve.flattened(self, grid: Grid) -> List<Point> {
   claim result.size > 0 and result[0] == @from and result[result.size - 1] == @to
+  claim any samples: List<Point> { result == samples.deduped() and follows(samples, self, grid) }
 
   count = @segment_count(grid)
   var points = List.filled_by(count + 1, step => @point_at(step, count))
+  prove every step in 0..count {
+    stays_close(points[step], points[step + 1], self, grid, step, count)
+  } by {
+    line_stays_close(points[step], points[step + 1], self, grid, step, count)
+  }
+
+  prove follows(points, self, grid)
 
   // The curve slows down in a hairpin, and a point that's there twice would count as touching.
   points.dedup()
@@ -117,7 +127,7 @@ fn Curve.flattened(self, grid: Grid) -> List<Point> {
 // If a curve is cut into n equal spans of its parameter, none sags by more than 3/4 of its larger
 // second difference, over n squared. This is the least n for which that's within `max_sag`.
 fn Curve.segment_count(self, grid: Grid) -> Size {
-  claim result >= 1
+  claim result >= 1 and is_fine_enough(self, grid, result)
 
   bend_squared = max(
     squared_second_difference(grid, @from, @from_handle, @to_handle),
@@ -141,6 +151,7 @@ fn squared_second_difference(grid: Grid, a: Point, b: Point, c: Point) -> i128 {
 // Where the curve's parameter is `step` parts in `count`, with each coordinate rounded.
 fn Curve.point_at(self, step: Int, count: Int) -> Point {
   proved require count >= 1
+  claim is_sample(result, self, step, count)
   claim if step == 0 { result == @from }
   claim if step == count { result == @to }
 
@@ -152,6 +163,7 @@ fn Curve.point_at(self, step: Int, count: Int) -> Point {
 
 fn rounded_blend(a: i128, b: i128, c: i128, d: i128, step: i128, count: i128) -> Int {
   proved require count >= 1
+  claim is_rounded(result, Cubic { a, b, c, d }, step, count)
   claim if step == 0 { result == a }
   claim if step == count { result == d }
 
