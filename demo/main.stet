@@ -1,7 +1,7 @@
 // Prints an SVG picture of interlocking birds. Given "gallery", it shows every scheme instead, with
 // a zigzag on each edge.
 
-import interlock { Point, PointId, Scheme, Tile, Window, Zigzag }
+import interlock { Mark, Point, PointId, Scheme, Tile, Window, Zigzag }
 import markup
 
 const palette: [Str; 3] = ["#f3e3c3", "#35607a", "#d9734e"]
@@ -9,15 +9,22 @@ const palette: [Str; 3] = ["#f3e3c3", "#35607a", "#d9734e"]
 // A starting tile is about 120,000 steps across, so this draws in thousands.
 fn at(x: Int, y: Int) -> Point { Point { x: x * 1000, y: y * 1000 } }
 
+// Gives an edge some smooth bends, and then some sharp ones.
+fn draw(edit tile: Tile, edge: Int, smooth: [(Int, Int)], sharp: [(Int, Int)]) {
+  marks = List.filled(smooth.size, Mark.smooth) + List.filled(sharp.size, Mark.sharp)
+  tile.set_bends(edge, (smooth + sharp).map(((x, y)) => at(x, y)), marks)
+}
+
 // Only the top and the right are drawn. The belly and the tail follow from them.
 fn bird() -> Tile {
   var tile = Tile(:square_slide)
-  head = [(112, 131), (98, 134), (86, 126), (80, 110), (72, 104)]
-  wing = [(70, 130), (56, 154), (24, 172), (32, 156), (22, 154), (32, 140), (24, 136), (38, 112)]
-  breast = [(131, 20), (130, 48), (112, 76), (108, 94), (116, 104)]
-  tile.set_bends(2, (head[..] + wing[..]).map(((x, y)) => at(x, y)))
-  tile.set_bends(1, breast.map(((x, y)) => at(x, y)))
-  tile.add_point(PointId { edge: 1, index: 6 }, at(140, 107))  // This is the beak.
+  head = [(110, 134), (89, 131), (79, 109)]
+  wing = [(72, 104), (70, 130), (56, 154)]
+  feathers = [(24, 172), (32, 156), (22, 154), (32, 140), (24, 136), (38, 112)]
+  breast = [(132, 24), (127, 54), (109, 84)]
+  beak = [(116, 104), (140, 107)]
+  draw(edit tile, 2, head, wing[..] + feathers[..])
+  draw(edit tile, 1, breast, beak)
 
   // A stroke that would cut through the bird is refused, and the bird stays as it was.
   tile.move_point(PointId { edge: 1, index: 1 }, at(-60, 60)) catch refusal {
