@@ -1,6 +1,6 @@
 // Makes the largest outline and window that the default limits allow, and logs how long each took.
 
-import interlock { Offset, Point, PointId, Tile, Window, Zigzag }
+import interlock { Offset, Point, PointId, Position, Tile, Window, Zigzag }
 
 fn lap(what: Str, size: Int, expected: Int, edit start: MonotonicTime) {
   Log.line("{what}: {size} in {Clock.monotonic() - start}")
@@ -30,6 +30,30 @@ fn main() {
   var brush = Tile(:square_slide)
   brush.set_bends(0, List.filled_by(5, row_of_teeth).flatten())
   lap("points in five rows of slanting teeth", brush.outline().size, 999_994, edit start)
+
+  time_curves(edit start)
+}
+
+fn time_curves(edit start: MonotonicTime) {
+  var tile = Tile(:square_slide)
+  tile.zigzag(0, Zigzag.battlement(), rounds: 6, mark: :smooth)
+  tile.zigzag(1, Zigzag.battlement(), repeats: 2, rounds: 4, mark: :smooth)
+  lap("points from two smooth zigzags", tile.outline().size, 992_400, edit start)
+
+  tile.mark_bend(PointId { edge: 0, index: 1001 }, :sharp)
+  lap("points after a change of one mark", tile.outline().size, 992_402, edit start)
+
+  loaded = Tile.from_edges(tile.scheme, tile.edges, tile.marks)
+  lap("points after loading", loaded.outline().size, 992_402, edit start)
+
+  piece = tile.segment_near(Position { x: 119_999.9, y: 0.0 }, 1.0) else panic("it's on edge 0")
+  lap("pieces up to the one that's picked", piece.index, 262_144, edit start)
+
+  // These curves would need hundreds of millions of points.
+  var waves = Tile(:square_slide)
+  tooth = Zigzag { bends: [Offset { along: 0.5, out: 1e8 }] }
+  waves.zigzag(0, tooth, repeats: 20_000, mark: :smooth) catch :too_many_points(_) {}
+  lap("points after refusing a huge wave", waves.outline().size, 4, edit start)
 }
 
 // The rows hang under a square's bottom, and run back and forth.
