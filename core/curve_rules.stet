@@ -116,7 +116,6 @@ proof fn spot_is_close(
   claim is_close_at(from, to, curve, grid, step, count, s, m)
 
   (xs, ys, whole) = (xs_of(curve), ys_of(curve), cubed(count * m))
-  prove 0 <= grid.lean <= 1
   (sag_x, sag_y) = (sag(xs, step, count, s, m), sag(ys, step, count, s, m))
   drift_x = drift(from.x, to.x, xs, step, count, s, m)
   drift_y = drift(from.y, to.y, ys, step, count, s, m)
@@ -198,8 +197,6 @@ proof fn sag_is_small(xs: Cubic, ys: Cubic, lean: Int, step: Int, count: Int, s:
 proof fn length_is_not_negative(lean: Int, x: Int, y: Int) {
   require 0 <= lean <= 1
   claim squared_length(lean, x, y) >= 0
-
-  prove (x + y) * (x + y) >= 0
 }
 
 proof fn mix_is_short(lean: Int, x1: Int, y1: Int, x2: Int, y2: Int, u: Int, v: Int, most: Int) {
@@ -215,9 +212,6 @@ proof fn mix_is_short(lean: Int, x1: Int, y1: Int, x2: Int, y2: Int, u: Int, v: 
   length_is_not_negative(lean, x1 - x2, y1 - y2)
   prove squared_length(lean, u * x1 + v * x2, u * y1 + v * y2)
     == (u + v) * u * a + (u + v) * v * b - u * v * apart
-  product_grows(0, u * v, 0, apart)
-  scales_up((u + v) * u, 9 * a, most)
-  scales_up((u + v) * v, 9 * b, most)
 }
 
 proof fn scaled_is_short(lean: Int, x: Int, y: Int, s: Int, m: Int, most: Int) {
@@ -227,15 +221,8 @@ proof fn scaled_is_short(lean: Int, x: Int, y: Int, s: Int, m: Int, most: Int) {
 
   claim 16 * squared_length(lean, -factor * x, -factor * y) <= m * m * m * m * most
 
-  length_is_not_negative(lean, x, y)
   prove (m - 2 * s) * (m - 2 * s) >= 0
-  product_grows(4 * factor, m * m, 4 * factor, m * m)
   product_grows(16 * factor * factor, m * m * m * m, squared_length(lean, x, y), most)
-}
-
-proof fn scales_up(factor: Int, a: Int, b: Int) {
-  require factor >= 0, a <= b
-  claim factor * a <= factor * b
 }
 
 proof fn product_grows(a: Int, big_a: Int, b: Int, big_b: Int) {
@@ -246,9 +233,6 @@ proof fn product_grows(a: Int, big_a: Int, b: Int, big_b: Int) {
 proof fn half_steps_are_short(lean: Int, x: Int, y: Int, whole: Int) {
   require 0 <= lean <= 1, -whole <= 2 * x <= whole, -whole <= 2 * y <= whole
   claim squared_length(lean, x, y) <= whole * whole
-
-  prove 4 * x * x <= whole * whole and 4 * y * y <= whole * whole
-  prove (x - y) * (x - y) >= 0
 }
 
 // The triangle inequality, for lengths of 8 and 1.

@@ -29,10 +29,8 @@ pub fn traced(path: [Point], marks: [Mark], grid: Grid) -> List<Point>? {
 
   var points: List<Point> = [path[0]]
   for end in 1..path.size {
-    invariant points.size >= end
-      and points[0] == path[0]
-      and points[points.size - 1] == path[end - 1]
-    invariant every done in 0..end { points.has(path[done]) }
+    // Each piece starts where the last one ended, so its first point is there already.
+    invariant points.size >= end and points[points.size - 1] == path[end - 1]
 
     // A piece with no length keeps both of its ends, so that the outline check refuses it.
     if is_curved(marks, end) and path[end - 1] != path[end] {

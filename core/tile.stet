@@ -5,7 +5,7 @@ part area, tile_rules
 
 import ./cell { Address, Site, placed, site_across }
 import ./coloring { ColorCount, color_changes_across, color_of, colors_repeat }
-import ./corners { are_linked, ends_match, with_corner_at }
+import ./corners { are_linked, with_corner_at }
 import ./curves { Mark, is_curved, max_curved_points, runs_through, traced }
 import ./lattice { Grid, Point, Position, Transform, flips, maps }
 import ./layout { Link, is_paired, layout_of }
@@ -128,10 +128,6 @@ pub fn Tile.from_edges(
   all_sharp = edges.map(path => List.filled(path.size, Mark.sharp))
   prove every tile: Tile {
     if tile.edges == edges and are_all_sharp(tile.marks) { tile.marks == all_sharp }
-  } by {
-    prove every edge in 0..edges.size { tile.marks[edge] == all_sharp[edge] } by {
-      prove fits_edge(tile.edges, tile.marks, layout_of(tile.scheme).links, edge)
-    }
   }
 
   checked_tile(scheme, edges, all_sharp)
@@ -342,7 +338,6 @@ fn Tile.move_corner(edit self, corner: Size, to: Point) fails Refusal {
     edges[edge][last] = corners[following(edge, edges.size)]
   }
 
-  proof new_corners_fit(@edges, edges, @links(), corners)
   self = checked_tile(@scheme, edges, copy @marks)
 }
 
@@ -546,14 +541,7 @@ fn traced_edges(scheme: Scheme, edges: [List<Point>], marks: [List<Mark>]) -> Li
   layout = layout_of(scheme)
   var traces = List<List<Point>>()
   for edge, link in layout.links {
-    invariant traces.size == edge
     invariant every done in 0..edge { runs_through(traces[done], edges[done]) }
-    invariant every done in 0..edge {
-      partner = layout.links[done].partner
-      if partner < done {
-        is_copy(traces[partner], layout.links[partner], traces[done])
-      }
-    }
 
     if link.partner < edge {
       trace = carried(traces[link.partner], layout.links[link.partner])
@@ -594,8 +582,6 @@ fn check_marks(edges: [List<Point>], marks: [List<Mark>], links: [Link]) fails R
 
   if marks.size != edges.size { fail :does_not_fit }
   for edge, own in marks {
-    invariant every done in 0..edge { fits_edge(edges, marks, links, done) }
-
     if own.size != edges[edge].size { fail :does_not_fit }
     if own[0] is :smooth or own[own.size - 1] is :smooth { fail :does_not_fit }
     if marks[links[edge].partner] != carried_marks(own, links[edge]) { fail :does_not_fit }

@@ -150,21 +150,6 @@ pub spec fn moves_only_linked_corners(before: Tile, after: Tile, corner: Int) ->
     }
 }
 
-// The edge has its old bends between new corners.
-spec fn has_new_ends(
-  before: [List<Point>],
-  after: [List<Point>],
-  corners: [Point],
-  edge: Int,
-) -> Bool {
-  if not (0 <= edge < before.size and before.size == after.size == corners.size) { return false }
-  (was, path) = (before[edge], after[edge])
-  path.size == was.size >= 2
-    and path[0] == corners[edge]
-    and path[path.size - 1] == corners[next_edge(edge, corners.size)]
-    and every index in 1..path.size - 1 { path[index] == was[index] }
-}
-
 spec fn has_same_ends(a: [Point], b: [Point]) -> Bool {
   a.size >= 2 and b.size >= 2 and a[0] == b[0] and a[a.size - 1] == b[b.size - 1]
 }
@@ -236,8 +221,6 @@ proof fn new_marks_fit(
   }
 
   claim marks_fit(edges, after, links)
-
-  prove fits_edge(edges, after, links, links[edge].partner)
 }
 
 proof fn copy_runs_through(
@@ -279,18 +262,6 @@ proof fn traces_fit(edges: [List<Point>], traces: [List<Point>], links: [Link]) 
   }
 }
 
-proof fn new_corners_fit(
-  before: [List<Point>],
-  after: [List<Point>],
-  links: [Link],
-  corners: [Point],
-) {
-  require partners_match(before, links), after.size == before.size
-  require every edge in 0..after.size { has_new_ends(before, after, corners, edge) }
-  require every edge in 0..links.size { ends_match(corners, links, edge) }
-  claim is_closed(after) and partners_match(after, links)
-}
-
 // However two tiles were made, the same scheme, placed points and marks give the same outline.
 pub proof fn outline_has_no_history(a: Tile, b: Tile) {
   require a.scheme == b.scheme, a.edges == b.edges, a.marks == b.marks
@@ -310,9 +281,6 @@ pub proof fn outline_has_every_placed_point(tile: Tile, edge: Int, index: Int) {
 proof fn joined_has(edges: [List<Point>], edge: Int, index: Int) {
   require is_closed(edges), 0 <= edge < edges.size, 0 <= index < edges[edge].size
   claim joined(edges).has(edges[edge][index])
-
-  prove leads_on(edges, edge)
-  prove joined(edges).has(edges[next_edge(edge, edges.size)][0])
 }
 
 // The harm, in the plane and with no word of views: a copy is drawn in the window, but not listed.

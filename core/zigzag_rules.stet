@@ -50,13 +50,6 @@ pub proof fn zigzag_spreads(
   cut = bent(path, grid, even_cuts(repeats))
   bends_spread(path, grid, even_cuts(repeats))
   rounds_spread(cut, grid, rule.bends, rounds)
-  spreads_multiply(
-    path,
-    cut,
-    after_rounds(cut, grid, rule.bends, rounds),
-    repeats,
-    (rule.bends.size + 1).power(rounds),
-  )
 }
 
 proof fn rounds_spread(path: [Point], grid: Grid, bends: [Offset], rounds: Int) {
@@ -68,13 +61,6 @@ proof fn rounds_spread(path: [Point], grid: Grid, bends: [Offset], rounds: Int) 
   before = after_rounds(path, grid, bends, rounds - 1)
   rounds_spread(path, grid, bends, rounds - 1)
   bends_spread(before, grid, bends)
-  spreads_multiply(
-    path,
-    before,
-    bent(before, grid, bends),
-    (bends.size + 1).power(rounds - 1),
-    bends.size + 1,
-  )
 }
 
 proof fn bends_spread(path: [Point], grid: Grid, bends: [Offset]) {
@@ -83,18 +69,6 @@ proof fn bends_spread(path: [Point], grid: Grid, bends: [Offset]) {
   claim is_spread(path, bent(path, grid, bends), bends.size + 1)
 
   if path.size > 1 { bends_spread(path[..path.size - 1], grid, bends) }
-}
-
-proof fn spreads_multiply(a: [Point], b: [Point], c: [Point], first: Int, second: Int) {
-  require is_spread(a, b, first), is_spread(b, c, second)
-  claim is_spread(a, c, first * second)
-
-  prove every index in 0..a.size {
-    0 <= index * (first * second) < c.size and c[index * (first * second)] == a[index]
-  } by {
-    prove b[index * first] == a[index]
-    prove c[index * first * second] == b[index * first]
-  }
 }
 
 spec fn even_cuts(repeats: Repeats) -> [Offset] {
