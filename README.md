@@ -11,6 +11,7 @@ fn main() {
   var tile = Tile(:square_slide)
   bump = PointId { edge: 0, index: 1 }
   tile.add_point(bump, Point { x: 40_000, y: -30_000 })
+  tile.mark_bend(bump, :smooth)
   tile.zigzag(1, Zigzag.snowflake(), rounds: 2)
 
   // This drag would cross the right side, so it's refused and changes nothing.
@@ -34,26 +35,29 @@ demo/main.stet draws SVG pictures of a flock of birds, and of every scheme:
     tmp/demo gallery > tmp/gallery.svg
 
 ## Tiles
-`tile.edges` run counterclockwise, with y up. Each lists its points from one corner to the next, and the points between those are its *bends*. A `PointId` names `tile.edges[edge][index]`. A side that turns about its own middle is two edges, with a pinned corner between them.
+`tile.edges` run counterclockwise, with y up. Each lists its points from one corner to the next, and the points between those are its *bends*. Corners and bends are the *placed points*, and a *piece* runs from one to the next. A `PointId` names `tile.edges[edge][index]`, whose `Mark` is `tile.marks[edge][index]`: `:sharp` or `:smooth`. Corners are always sharp. A side that turns about its own middle is two edges, with a pinned corner between them.
 
 | Call | What it does |
 |-|-|
 | `Tile(scheme)` | Makes the scheme's starting shape. |
-| `add_point(id, point)` | Adds a bend, which `id` then names. |
-| `move_point(id, to)` | Drags a bend or a corner. A corner that the pattern turns about can't move, as `is_pinned(id)` says. |
+| `add_point(id, point)` | Adds a bend, which `id` then names. It's smooth if the piece that it splits was curved. |
+| `move_point(id, to)` | Drags a bend, which keeps its mark, or a corner. A corner that the pattern turns about can't move, as `is_pinned(id)` says. |
 | `remove_point(id)` | Removes a bend. |
-| `set_bends(edge, points)` | Redraws a whole edge. |
-| `zigzag(edge, rule, repeats, rounds)` | Replaces each segment with `repeats` copies of a rule, and applies it again to the result in each further round. Use `Zigzag.lightning()`, `snowflake()` or `battlement()`, or list your own `Offset`s. |
-| `outline()`, `links()` | Return every point in order, and each edge's partner with the transform that lays it there. |
+| `mark_bend(id, mark)`, `mark_bends(edge, marks)` | Mark one bend, or all of an edge's in one edit, with a mark for each bend. |
+| `set_bends(edge, points, marks)` | Redraws a whole edge, with a mark for each bend. Without `marks`, all are sharp. |
+| `zigzag(edge, rule, repeats, rounds)` | Replaces the straight line between each two placed points with `repeats` copies of a rule, and applies it again to the result in each further round. Use `Zigzag.lightning()`, `snowflake()` or `battlement()`, or list your own `Offset`s. The new bends are sharp, or with `mark: :smooth` they draw waves. |
+| `outline()`, `links()` | Return every point in order, with the curves' points, and each edge's partner with the transform that lays it there. |
 | `placements(window)` | Returns each copy whose bounding box meets the window, with a transform and a color below `color_count()`, which is 2 or 3. |
-| `point_near(position, radius)`, `segment_near(position, radius)` | Find what's under a pointer. To edit through any copy, undo its `transform` with `inverse()` first. |
-| `Tile.from_edges(scheme, edges)` | Makes a saved tile again. For undo, just keep a copy of the tile. |
+| `point_near(position, radius)`, `segment_near(position, radius)` | Find the placed point, or the piece of the outline, that's under a pointer. To edit through any copy, undo its `transform` with `inverse()` first. |
+| `Tile.from_edges(scheme, edges, marks)` | Makes a saved tile again from those three fields. Without `marks`, every bend is sharp. For undo, just keep a copy of the tile. |
 
 An edit that can't be made fails with a `Refusal`. `:touches_itself` holds two segments that would touch, for an editor to highlight.
 
+**Curves.** A piece with two sharp ends is straight, and any other is a cubic Bézier curve in the plane. At a smooth end, its handle is parallel to the line through that bend's two neighbors, and a third as long as the distance between the piece's ends. At a sharp end, it's halfway to the other end's handle. `outline()` follows a curve by straight lines between lattice points, to within 10 steps. Refusals, placements and `segment_near` all go by that outline.
+
 **Coordinates.** A `Point` is on the tile's lattice, in whole numbers, so copies are exact. Some schemes have a triangular lattice, whose axes are 60 degrees apart. Windows and `Position`s are in the ordinary plane, and `tile.grid()` converts with `position`, `snap` and `matrix`.
 
-**Limits.** A tile's coordinates stay within 1,000,000,000 either way, which is some 8,000 tiles, and a window within 2^52. `zigzag` has a `max_points` and `placements` a `max_tiles`, each a million unless you pass another. An edit of a million-point outline takes about 0.2 s, and a million placements 0.02 s. Long segments packed side by side, as in a spiral or a slanting comb, are slower to check: about 0.2 s for 40,000 points, and 10 s for a million. A tile that's stretched along a diagonal has a large bounding box, so its placements include many copies that are out of sight. One that's 100 tiles long gets 10,000 for the smallest window, and at 1,000 long it needs a larger `max_tiles`.
+**Limits.** A tile's coordinates stay within 1,000,000,000 either way, which is some 8,000 tiles, and a window within 2^52. `zigzag` has a `max_points` and `placements` a `max_tiles`, each a million unless you pass another. A tile with any smooth bend has a million outline points at most, whatever `max_points` is. An edit of a million-point outline takes about 0.2 s, with or without curves, and a million placements 0.02 s. Long segments packed side by side, as in a spiral or a slanting comb, are slower to check: about 0.2 s for 40,000 points, and 10 s for a million. A tile that's stretched along a diagonal has a large bounding box, so its placements include many copies that are out of sight. One that's 100 tiles long gets 10,000 for the smallest window, and at 1,000 long it needs a larger `max_tiles`.
 
 ## Schemes
 `Scheme.all` has Heesch's 28 types, and `scheme.symbol` is his name for one. Each name below begins with a shape, as in `:hexagon_third_turn`.
@@ -74,18 +78,20 @@ An edit that can't be made fails with a `Refusal`. `:touches_itself` holds two s
 
 ## What's proved
 **Tiles**
-- In every tile, each edge's partner is its exact copy under the edge's link, point for point. For a bend, that follows from how the edit is made. For a dragged corner or a loaded tile, it's checked on every call.
+- In every tile, each edge's partner is its exact copy under the edge's link, point for point, with its marks and its curves. For a bend or a curve, that follows from how it's made. For a dragged corner or a loaded tile, it's checked on every call.
 - Every tile's outline is closed, stays in range, and never touches or crosses itself. That's checked on every edit, and the check is proved to miss nothing.
+- The outline depends only on the scheme, placed points and marks, and has every placed point. With no smooth bend it has no others, and with any it has a million at most. Corners are sharp.
+- The lines that are made for a curved piece, and the Bézier curve with that piece's ends and handles, are within 9 steps of each other all along. The tenth step is for snapping the handles to the lattice. Finding the handles, and joining the pieces' lines into the outline, is only tested.
 - The outline check raises no false alarm. The two segments that it names are in the outline that it was given, and share a place other than their joint.
 - All tiles of a scheme have the same area, and run the same way round, however they were edited or loaded.
-- `from_edges` keeps the scheme and edges that it's given, and never refuses a tile's own.
+- `from_edges` keeps the scheme, edges and marks that it's given, and never refuses a tile's own. Without marks, it makes every bend sharp.
 
 **Edits**
 - A refused edit leaves the tile as it was, and no edit changes the scheme.
-- An accepted `add_point`, `remove_point`, `set_bends` or drag of a bend gives the edge just the points that were asked for, and changes no other edge but its partner.
-- An accepted drag of a corner puts it where it was asked to. Every bend stays, and so does every corner that no chain of links ties to it.
-- An accepted `zigzag` gives each segment the rule's bends, in order, for each repeat and round, and changes no other edge but its partner. Each bend is snapped to the lattice, which moves one that's in range by no more than 0.5001 of a step or a row. This takes `grid.position` as right, which is only tested.
-- `set_bends` is refused only if there's no such edge, or the new outline would be out of range or fail the outline check.
+- An accepted `add_point`, `remove_point`, `set_bends`, `mark_bend`, `mark_bends` or drag of a bend gives the edge just the points and marks that the table above says, and changes no other edge but its partner.
+- An accepted drag of a corner puts it where it was asked to. Every bend and mark stays, and so does every corner that no chain of links ties to it.
+- An accepted `zigzag` gives each segment the rule's bends, in order, for each repeat and round, and changes no other edge but its partner. The old points keep their marks, and the new ones get the mark that was asked for. If the tile then has curves, its outline is within `max_points`. Each bend is snapped to the lattice, which moves one that's in range by no more than 0.5001 of a step or a row. This takes `grid.position` as right, which is only tested.
+- `set_bends` is refused only if there's no such edge, or no tile at all has those bends and marks. With no smooth bend, that's when the new outline would be out of range or fail the outline check. That a curved one isn't refused as too many points before it has a million is only tested.
 
 **Copies**
 - Anywhere in the plane, each edge of a copy has another copy's partner edge against it, point for point, from the other side, and the two differ in color. So do any two placements that a link lays side by side. These rest on checks of one repeat of each scheme, which are made when the package is built.
@@ -94,10 +100,12 @@ An edit that can't be made fails with a `Refusal`. `:touches_itself` holds two s
 - A window is refused as `:bad_window` just when its size is negative, or a side isn't a number within 2^52.
 
 ## What's only tested
-- Copies cover the plane with no gap or overlap. That should follow from the sound outline, the matched edges and the fixed area, but that last step isn't proved. It's tested on all 28 schemes, by area and at sampled spots: after small edits, after any corners that aren't pinned are dragged up to 25 tiles away, and on loaded edges that no edit made.
+- Copies cover the plane with no gap or overlap. That should follow from the sound outline, the matched edges and the fixed area, but that last step isn't proved. It's tested on all 28 schemes, by area and at sampled spots: after small edits, with and without curves, after any corners that aren't pinned are dragged up to 25 tiles away, and on loaded edges that no edit made.
+- The whole outline is within 10 steps of the true curve, has the placed points in order, and has no extra points on a straight piece. That's compared with a separate formula, on all 28 schemes, and on single edges from a few steps across to the whole range.
+- Two placed points at one place are refused when the tile has curves.
 - Any two copies that share a segment differ in color, since an edge has only one copy against it.
 - Each scheme starts as the shape that it's named for, and its links are rigid moves that match its Heesch symbol. Its colors are as few as will do.
-- Edits other than `set_bends` aren't refused when they're sound, and only the corners that the pattern turns about are pinned. Adding, dragging and removing are compared with a model.
+- Edits other than `set_bends` aren't refused when they're sound, and only the corners that the pattern turns about are pinned. Adding, dragging and removing are compared with a model, on tiles with no curves.
 - `max_points` and `max_tiles` are exact, and each placement's bounding box comes within a step or two of its window.
-- The ready-made zigzags' shapes, picking, `position`, `matrix` and `inverse`. Zigzags and picking are compared with separate formulas, on all 28 schemes.
+- The ready-made zigzags' shapes, picking, `position`, `matrix` and `inverse`. Zigzags and the picking of straight pieces are compared with separate formulas, on all 28 schemes, and each curved piece is picked at its ends and middle.
 - Nothing overflows within the limits. That's also checked as it runs, so an overflow would panic and not give a wrong answer. The proofs are about calls that don't panic.
