@@ -1,8 +1,7 @@
 # Notes
 
 ## Open questions about the spec
-- **Which way is "into the piece"** at a hairpin, where the line through a smooth bend's neighbors heads away from the piece's other end? We keep to the edge's direction of travel, so the curve overshoots and turns back. Turning the handle round would put a spike at a smooth bend.
-- **May the refusals' messages be reworded?** Programs with no smooth bends have to get the same answers, so we left them. Marking a corner therefore prints "a corner can't be removed…", and the limit on a curved outline is printed as "max_points".
+- **Is it right to refuse 2 colors on a scheme that needs 3?** The number may be from 2 to 6, but on 14 of the 28 schemes, such as the sliding hexagon, an odd number of tiles meet at a corner. Two colors would then break rule 6, so we keep that rule, and refuse with `:too_few_colors`. That's reported where a bad number would be: after a bad window, and before too many tiles.
 
 ## Rules that must always hold
 1. Partner edges are exact copies of each other, in lattice coordinates: their placed points, their marks and every point of their curves.
@@ -10,10 +9,13 @@
 3. A refused edit leaves the tile as it was, and an edit that's accepted does what was asked.
 4. The copies fit together, with no gap and no overlap.
 5. No copy that shows in a window is missing from its placements.
-6. Tiles that share an edge never get the same color, and the colors repeat.
+6. Tiles that share an edge never get the same color, however many colors there are.
 7. A tile's outline depends only on its scheme, placed points and marks.
 8. The outline passes through every placed point, and it and the true curve are everywhere within 10 steps of each other.
 9. Corners are sharp, and a tile with any smooth bend has a million outline points at most.
+10. With n colors, every color is below n. They repeat after n of the pattern's repeats along either axis, and in any block of n by n repeats, each is on equally many copies.
+11. A copy's color depends only on the scheme, the number of colors and its address. So it's the same in every window, and through every edit.
+12. The number of colors changes nothing but the colors.
 
 ## Other rules
 - Schemes with mirror lines are left out, since an edge on a mirror can't be reshaped.
@@ -21,6 +23,7 @@
 - Dragging a corner takes its linked corners along, and leaves the bends where they are.
 - The size of a scheme's repeat is fixed, so no edit changes a tile's area.
 - Two placed points at the same place count as touching. So a zigzag that's finer than the lattice is refused with `:touches_itself`.
+- At a hairpin, a curve keeps to its edge's direction, so it overshoots and turns back.
 - A curve's points are rounded to the lattice on the lower-numbered of two partners, and then copied to the other. If two in a row round to one place, only one is kept.
 - A curve that comes within 20 steps of another part of the outline may be accepted or refused, since it's the outline that's judged.
 - Marking a corner is refused even if the mark is sharp.
@@ -31,5 +34,7 @@
 - If a zigzag would leave any smooth bend, the lower of `max_points` and a million applies, and the refusal names that one.
 - A zigzag with no rounds, or whose rule has no bends, changes nothing, whatever its `repeats`.
 - Tiles that meet only at a corner may have the same color.
-- A copy has the same address and color in every window, and through every edit.
+- A copy has the same address in every window, and through every edit.
+- The number of colors may be from 2 to 6. A bad window is reported before a bad number, and too many tiles after it.
+- With no number, or with the scheme's fewest, the colors are the ones that the scheme has always had.
 - A window includes its border, and may have no width or height.
