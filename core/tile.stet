@@ -65,10 +65,10 @@ Refusal is Shown {
     match self {
       :touches_itself(_) => "the outline would touch or cross itself"
       :is_pinned => "the pattern turns about that corner, so it can't move"
-      :is_corner => "a corner can't be removed, and has to stay at the end of its edge"
+      :is_corner => "a corner can't be marked or removed, and has to stay at the end of its edge"
       :out_of_range => "a coordinate would be beyond {max_coordinate.with_commas()} either way"
       :too_many_points(limit) =>
-        "the outline would have more than {limit.with_commas()} points, which is max_points"
+        "the outline would have more points than the limit of {limit.with_commas()}"
       :does_not_fit => "the edges don't join up and match their partners as the scheme says"
       :no_such_edge => "the tile has no such edge"
       :no_such_point => "the edge has no such point"

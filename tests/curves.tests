@@ -1,4 +1,4 @@
-import interlock { Mark, Point, Tile, Window }
+import interlock { Mark, Point, Refusal, Tile, Window }
 import ./helpers { arch, at, id, passes }
 
 test "a smooth bend makes an arch, and its partner the same one" {
@@ -72,6 +72,9 @@ test "a smooth bend and its copy both have to be in range" {
   far = Point { x: 1, y: each(999_880_001, Int.max_value(), Int.min_value()) }
   expect tile.set_bends(0, [far], [:smooth]) fails :out_of_range
 }
+
+expect "{Refusal.too_many_points(1_000_000)}"
+  == "the outline would have more points than the limit of 1,000,000"
 
 test "a tile with a smooth bend may have a million points, and no more" {
   set_time_limit(120s)
