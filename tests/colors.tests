@@ -1,5 +1,5 @@
 import interlock { Address, Point, Scheme, Tile, Window }
-import ./helpers { mangled }
+import ./helpers { block, mangled }
 
 fn square_at(x: F64, y: F64, side: F64) -> Window { Window { x, y, width: side, height: side } }
 
@@ -54,4 +54,42 @@ test "a third color is only used where it's needed" {
   is_even =
     tile.outline().all(corner => (meeting.get(corner) else panic("it's in the window")) % 2 == 0)
   expect tile.color_count() == if is_even { 2 } else { 3 }
+}
+
+// Artists' finished pictures have these colors. They're of the copies in columns and rows 0 and 1.
+table established_colors(scheme: Scheme) -> Str {
+  :square_slide             => "0110"
+  :hexagon_slide            => "0210"
+  :triangle_half_turn       => "11110000"
+  :diamond_half_turn        => "11110000"
+  :square_slide_half_turn   => "00110011"
+  :pentagon_slide_half_turn => "02100210"
+  :hexagon_slide_half_turn  => "10020221"
+  :diamond_third_turn       => "021002100210"
+  :hexagon_third_turn       => "222211110000"
+  :triangle_quarter_turn    => "0110011001100110"
+  :square_quarter_turn      => "1111000011110000"
+  :pentagon_quarter_turn    => "2200001111220011"
+  :triangle_third_turn      => "021002100210021002100210"
+  :triangle_sixth_turn      => "111100001111000011110000"
+  :kite_sixth_turn          => "102102101021021010210210"
+  :pentagon_sixth_turn      => "102102101021021010210210"
+  :square_slide_flip        => "10100101"
+  :diamond_flip             => "11110000"
+  :hexagon_flip_adjacent    => "11220011"
+  :hexagon_flip_across      => "10100202"
+  :triangle_flip_half_turn  => "1111000011110000"
+  :diamond_flip_half_turn   => "1111000011110000"
+  :square_flip_half_turn    => "0000111111110000"
+  :pentagon_flip_half_turn  => "1201012012010120"
+  :hexagon_flip_half_turn   => "1212202012120101"
+  :square_double_flip       => "1111111100000000"
+  :pentagon_double_flip     => "2121020210100202"
+  :hexagon_double_flip      => "2200112211220011"
+}
+
+test "each scheme keeps the colors that it has always had" {
+  scheme = each(Scheme.all)
+  placements = block(Tile(scheme).placements(square_at(-1e6, -1e6, 2e6)), 0, 0, 2)
+  expect placements.map(placement => "{placement.color}").join("") == established_colors(scheme)
 }

@@ -1,4 +1,4 @@
-import interlock { Mark, Point, PointId, Position, Scheme, Tile, Transform }
+import interlock { Mark, Placement, Point, PointId, Position, Scheme, Tile, Transform }
 import random
 
 // A point, in thousands of steps. A starting tile is about 120 of those across.
@@ -95,5 +95,12 @@ pub fn moves_between(scheme: Scheme, from: Point, to: Point) -> List<Transform> 
     image = aspect.apply(from)
     (x, y) = (to.x - image.x, to.y - image.y)
     if x % width == 0 and y % height == 0 { aspect.slid(x, y) } else { none }
+  })
+}
+
+// The copies in a block of `side` by `side` repeats, from a column and a row on.
+pub fn block(placements: [Placement], column: Int, row: Int, side: Int) -> List<Placement> {
+  placements.filter(placement => {
+    0 <= placement.address.column - column < side and 0 <= placement.address.row - row < side
   })
 }
