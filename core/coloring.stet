@@ -3,14 +3,19 @@
 import ./cell { Address, Cell, Site, is_at, keeps_pattern, site_across }
 import ./lattice { Transform, composes, turns_compose }
 
+pub const max_colors = 6
+
+// How many colors a pattern is drawn in, and the fewest that a scheme needs.
+pub type PaletteSize = Int where 2 <= it <= max_colors
 pub type ColorCount = Int where 2 <= it <= 3
-pub type Color = Int where 0 <= it < 3
+
+pub type Color = Int where 0 <= it < max_colors
 
 // The first repeat's tiles have `first_colors`. Each step to the next column or row adds the same
 // amount to every color. So two tiles that differ still do when both slide by whole repeats, and
 // checking one repeat's neighbors checks the whole plane's.
 pub data Coloring {
-  count: ColorCount,
+  count: PaletteSize,
   first_colors: List<Color>,
   per_column: Color,
   per_row: Color,
@@ -24,26 +29,59 @@ pub fn Coloring.color(self, address: Address) -> Color {
   )
 }
 
-// Tries every coloring, with two colors before three. Each of `moves` takes a tile to a neighbor.
-pub fn find_coloring(cell: Cell, moves: [Transform]) -> Coloring? {
-  claim if result is some(coloring) { keeps_apart(coloring, cell, moves) }
+// Looks for a coloring that keeps neighbors different, and uses `count` colors equally. Each of
+// `moves` takes a tile to a neighbor. Callers see the first that's found, so the order has to stay.
+pub fn find_coloring(cell: Cell, moves: [Transform], count: ColorCount) -> Coloring? {
+  claim if result is some(coloring) {
+    coloring.count == count and keeps_apart(coloring, cell, moves)
+  }
 
-  places = cell.aspects.size + 2
-  for count in 2..=3 {
-    for code in 0..count.pow(places) {
-      digits: List<Color> = List.filled_by(places, place => code / count.pow(place) % count)
-      coloring = Coloring {
-        count,
-        first_colors: digits[2..],
-        per_column: digits[0],
-        per_row: digits[1],
-      }
+  places = cell.aspects.size
+  for code in 0..count.pow(places) {
+    first_colors: List<Color> = List.filled_by(places, place => code / count.pow(place) % count)
+    if find_steps(cell, moves, count, first_colors) is some(coloring) { return coloring }
+  }
 
-      if coloring.suits(cell, moves) { return coloring }
+  none
+}
+
+// The same, when the first repeat's colors are already chosen.
+pub fn find_steps(
+  cell: Cell,
+  moves: [Transform],
+  count: PaletteSize,
+  first_colors: [Color],
+) -> Coloring? {
+  claim if result is some(coloring) {
+    coloring.count == count and keeps_apart(coloring, cell, moves)
+  }
+
+  for per_row in 0..count {
+    for per_column in 0..count {
+      coloring = Coloring { count, first_colors: copy first_colors, per_column, per_row }
+      if coloring.suits(cell, moves) and coloring.is_even(cell) { return coloring }
     }
   }
 
   none
+}
+
+// Whether each color is on equally many tiles of the first `count` by `count` repeats.
+fn Coloring.is_even(self, cell: Cell) -> Bool {
+  for color in 0..@count {
+    var tiles = 0
+    for aspect in 0..cell.aspects.size {
+      for row in 0..@count {
+        for column in 0..@count {
+          if @color(Address { aspect, column, row }) == color { tiles += 1 }
+        }
+      }
+    }
+
+    if tiles != cell.aspects.size * @count { return false }
+  }
+
+  true
 }
 
 fn Coloring.suits(self, cell: Cell, moves: [Transform]) -> Bool {

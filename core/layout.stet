@@ -1,8 +1,8 @@
-// What follows from a scheme: its starting corners, which edges are partners, and its coloring.
+// What follows from a scheme: its starting corners, which edges are partners, and its colorings.
 // All of it is worked out when the package is built.
 
 import ./cell { Cell, keeps_pattern }
-import ./coloring { Coloring, find_coloring, keeps_apart }
+import ./coloring { Coloring, find_coloring, find_steps, keeps_apart, max_colors }
 import ./lattice { Grid, Point, Transform, composes, flips, identity }
 import ./outline { following }
 import ./scheme { Scheme }
@@ -15,17 +15,26 @@ const scale = 10_000
 // turn reverses it.
 pub data Link { partner: Size, transform: Transform }
 
-// Edge i runs from corner i to the next corner, and links[i] is its link.
+// Edge i runs from corner i to the next corner, and links[i] is its link. `colorings` has one for
+// each number of colors, from the fewest that will do.
 pub type Layout {
   pub readonly grid: Grid,
   pub readonly cell: Cell,
   pub readonly corners: List<Point>,
   pub readonly links: List<Link>,
-  pub readonly coloring: Coloring,
+  pub readonly colorings: List<Coloring>,
 }
   claim @links.size >= 3 and every edge in 0..@links.size { is_paired(@links, edge) }
   claim every link in @links { keeps_pattern(@cell, link.transform) }
-  claim keeps_apart(@coloring, @cell, @links.map(link => link.transform))
+  claim @colorings.size >= 1 and @colorings[0].count <= 3
+  claim @colorings[0].count + @colorings.size == max_colors + 1
+  claim every index, coloring in @colorings { coloring.count == @colorings[0].count + index }
+  claim every coloring in @colorings {
+    keeps_apart(coloring, @cell, @links.map(link => link.transform))
+  }
+
+// The coloring with the fewest colors.
+pub fn Layout.default_coloring(self) -> read Coloring { @colorings[0] }
 
 // Whether an edge and another one name each other as partners, by links that undo each other.
 pub spec fn is_paired(links: [Link], edge: Int) -> Bool {
@@ -51,9 +60,25 @@ fn work_out(scheme: Scheme) -> Layout {
     panic("a scheme's link leads out of its pattern")
   }
 
-  coloring =
-    find_coloring(cell, links.map(link => link.transform)) else panic("a scheme has no coloring")
-  Layout { grid: scheme.grid, cell, corners, links, coloring }
+  colorings = find_colorings(cell, links.map(link => link.transform))
+  Layout { grid: scheme.grid, cell, corners, links, colorings }
+}
+
+// Two colors won't do where an odd number of tiles meet at a corner, but any more have to.
+fn find_colorings(cell: Cell, moves: [Transform]) -> List<Coloring> {
+  var colorings = List<Coloring>()
+  if find_coloring(cell, moves, 2) is some(coloring) { colorings.push(coloring) }
+  three = find_coloring(cell, moves, 3) else panic("a scheme has no coloring")
+  colorings.push(three)
+
+  // A full search for more colors would add seconds to every build. So the first repeat stays as it
+  // is with three, and the steps from one repeat to the next bring in the others.
+  for count in 4..=max_colors {
+    coloring = find_steps(cell, moves, count, three.first_colors)
+    colorings.push(coloring else panic("a scheme has no coloring with more colors"))
+  }
+
+  colorings
 }
 
 fn check_pairs(links: [Link]) {

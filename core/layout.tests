@@ -70,3 +70,8 @@ test "a link keeps the pattern, but not if it's a step off or goes nowhere" {
     expect not layout.cell.is_kept_by(link.transform.slid(0, 1))
   }
 }
+
+test "each scheme has a coloring for every number from its fewest to six" {
+  counts = layout_of(each(Scheme.all)).colorings.map(coloring => Int(coloring.count))
+  expect counts == [2, 3, 4, 5, 6] or counts == [3, 4, 5, 6]
+}

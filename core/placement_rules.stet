@@ -6,7 +6,7 @@ part of placements
 pub spec fn is_genuine(layout: Layout, placement: Placement) -> Bool {
   Placement { address, transform, color } = placement
   is_at(layout.cell, address, transform)
-    and color == color_at(layout.coloring, address.aspect, address.column, address.row)
+    and color == color_at(layout.default_coloring(), address.aspect, address.column, address.row)
 }
 
 // Whether a link lays one of `b`'s edges on its partner in `a`.
@@ -25,7 +25,7 @@ pub proof fn colors_differ(layout: Layout, a: Placement, b: Placement) {
   } by {
     if composes(a.transform, moves[edge], b.transform) {
       neighbors_differ(
-        layout.coloring,
+        layout.default_coloring(),
         layout.cell,
         moves,
         moves[edge],

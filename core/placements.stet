@@ -153,7 +153,7 @@ fn placement_at(layout: Layout, address: Address) -> Placement {
   claim result.address == address and is_genuine(layout, result)
 
   transform = layout.cell.transform_at(address)
-  Placement { address, transform, color: layout.coloring.color(address) }
+  Placement { address, transform, color: layout.default_coloring().color(address) }
 }
 
 // The upright box around a transformed outline.

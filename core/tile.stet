@@ -136,7 +136,7 @@ pub fn Tile.from_edges(
 pub fn Tile.grid(self) -> Grid { layout_of(@scheme).grid }
 
 // The fewest colors that keep the scheme's neighbors different. Placements number them from 0.
-pub fn Tile.color_count(self) -> ColorCount { layout_of(@scheme).coloring.count }
+pub fn Tile.color_count(self) -> ColorCount { layout_of(@scheme).default_coloring().count }
 
 // For each edge, its partner and the transform that lays it there.
 pub fn Tile.links(self) -> [Link] { layout_of(@scheme).links }

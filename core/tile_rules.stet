@@ -320,7 +320,7 @@ pub proof fn no_edge_is_left_open(tile: Tile, site: Site, edge: Int) {
   spec layout = layout_of(tile.scheme)
   claim any other: Site {
     lies_against(tile, site, edge, other)
-      and color_of(layout.coloring, other) != color_of(layout.coloring, site)
+      and color_of(layout.default_coloring(), other) != color_of(layout.default_coloring(), site)
   }
 
   link = layout.links[layout.links[edge].partner]
@@ -328,7 +328,13 @@ pub proof fn no_edge_is_left_open(tile: Tile, site: Site, edge: Int) {
   prove is_copy(edges[layout.links[edge].partner], link, edges[edge])
   prove lies_against(tile, site, edge, site_across(layout.cell, site, link.transform))
   moves = layout.links.map(each_link => each_link.transform)
-  color_changes_across(layout.coloring, layout.cell, moves, moves[layout.links[edge].partner], site)
+  color_changes_across(
+    layout.default_coloring(),
+    layout.cell,
+    moves,
+    moves[layout.links[edge].partner],
+    site,
+  )
 }
 
 // The other copy has its partner edge on the same points. They run opposite ways unless just one
@@ -362,5 +368,5 @@ pub proof fn colors_repeat_by_their_count(
 
   claim a.color == b.color
 
-  colors_repeat(layout.coloring, a.address, b.address, right, up)
+  colors_repeat(layout.default_coloring(), a.address, b.address, right, up)
 }
