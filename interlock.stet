@@ -37,6 +37,7 @@ pub type Address = cell.Address
 pub type Color = coloring.Color
 pub type ColorCount = coloring.ColorCount
 pub type WindowError = placements.WindowError
+pub type ColorError = placements.ColorError
 
 pub type Point = lattice.Point
 pub type Position = lattice.Position

@@ -1,9 +1,9 @@
-// Finds the copies of a tile that cover a window.
+// Finds the copies of a tile that cover a window, and colors them.
 
 part placement_rules
 
 import ./cell { Address, is_at }
-import ./coloring { Color, color_at, neighbors_differ }
+import ./coloring { Color, ColorCount, Coloring, color_at, max_colors, neighbors_differ }
 import ./lattice { Grid, Point, Transform, composes, maps }
 import ./layout { Layout, Link }
 import ./outline { Bounds }
@@ -11,8 +11,8 @@ import ./outline { Bounds }
 // A rectangle of the plane, from (x, y) to (x + width, y + height).
 pub data Window { x: F64, y: F64, width: F64, height: F64 }
 
-// One copy of the tile, which `transform` puts in its place. It has the same address and color in
-// every window.
+// One copy of the tile, which `transform` puts in its place. It has the same address in every
+// window, and the same color for each number of colors.
 pub data Placement { address: Address, transform: Transform, color: Color }
 
 pub type WindowError = bad_window | too_many_tiles(Int)
@@ -23,6 +23,19 @@ WindowError is Shown {
       :bad_window => "a window's size can't be negative, and it has to be within 2^52 of the origin"
       :too_many_tiles(limit) =>
         "the window needs more than {limit.with_commas()} tiles, which is max_tiles"
+    }
+  }
+}
+
+// Why a number of colors was refused. `too_few_colors` has the fewest that the scheme needs. These
+// aren't cases of WindowError, so that a program which gives no number doesn't have to match them.
+pub type ColorError = bad_color_count | too_few_colors(ColorCount)
+
+ColorError is Shown {
+  fn text(self) -> Text {
+    match self {
+      :bad_color_count => "the number of colors has to be from 2 to {max_colors}"
+      :too_few_colors(fewest) => "the scheme needs {fewest} colors to keep neighbors different"
     }
   }
 }
@@ -154,6 +167,17 @@ fn placement_at(layout: Layout, address: Address) -> Placement {
 
   transform = layout.cell.transform_at(address)
   Placement { address, transform, color: layout.default_coloring().color(address) }
+}
+
+pub fn coloring_with(layout: Layout, colors: Int) -> read Coloring fails ColorError {
+  if not (2 <= colors <= max_colors) { fail :bad_color_count }
+  fewest = layout.default_coloring().count
+  if colors < fewest { fail :too_few_colors(fewest) }
+  layout.colorings[colors - fewest]
+}
+
+pub fn recolor(edit placements: [Placement], coloring: Coloring) {
+  for edit placement in placements { placement.color = coloring.color(placement.address) }
 }
 
 // The upright box around a transformed outline.

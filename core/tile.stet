@@ -14,8 +14,9 @@ import ./outline {
 }
 import ./picking { PointId, nearest_point, nearest_segment, piece_with }
 import ./placements {
-  Extremes, Placement, Window, WindowError, colors_differ, covering, drawn_copy_may_show,
-  is_drawn_in, is_genuine, is_sound, lists, may_show, share_an_edge, view_of,
+  ColorError, Extremes, Placement, Window, WindowError, coloring_with, colors_differ, covering,
+  drawn_copy_may_show, is_drawn_in, is_genuine, is_sound, lists, may_show, recolor, share_an_edge,
+  view_of,
 }
 import ./scheme { Scheme }
 import ./zigzag { Repeats, Zigzag, is_spread, stride_of, zigzag_spreads, zigzagged }
@@ -135,7 +136,7 @@ pub fn Tile.from_edges(
 
 pub fn Tile.grid(self) -> Grid { layout_of(@scheme).grid }
 
-// The fewest colors that keep the scheme's neighbors different. Placements number them from 0.
+// The fewest colors that keep the scheme's neighbors different. `placements` uses that many.
 pub fn Tile.color_count(self) -> ColorCount { layout_of(@scheme).default_coloring().count }
 
 // For each edge, its partner and the transform that lays it there.
@@ -191,6 +192,24 @@ pub fn Tile.placements(self, window: Window, max_tiles: Size = 1_000_000) -> Lis
     colors_differ(layout, a, b)
   }
 
+  placements
+}
+
+// The same copies, in `colors` colors that are numbered from 0 and used equally. There may be from
+// `color_count()` to 6.
+pub fn Tile.placements_in_colors(
+  self,
+  window: Window,
+  colors: Int,
+  max_tiles: Size = 1_000_000,
+) -> List<Placement> fails WindowError | ColorError {
+  if colors == @color_count() { return @placements(window, max_tiles) }
+
+  // A bad window is reported before a bad number, and too many tiles after it.
+  _ = view_of(window, @grid())
+  coloring = coloring_with(layout_of(@scheme), colors)
+  var placements = @placements(window, max_tiles)
+  recolor(edit placements, coloring)
   placements
 }
 
