@@ -1,14 +1,26 @@
-import interlock { Address, Point, Scheme, Tile, Window }
+import interlock { Address, Placement, Point, Scheme, Tile, Window }
 import ./helpers { block, mangled }
 
 fn square_at(x: F64, y: F64, side: F64) -> Window { Window { x, y, width: side, height: side } }
 
-// This finds neighbors from where their segments land, and not from the links.
 test "tiles that share a segment have different colors" {
   tile = mangled(each(Scheme.all), 5)
   window = each(square_at(-7e5, -7e5, 14e5), square_at(-9e14, 2e13, 14e5))
+  expect_neighbors_to_differ(tile, tile.placements(window))
+}
+
+test "tiles that share a segment have different colors, however many there are" {
+  tile = mangled(each(Scheme.all), 5)
+  window = each(square_at(-7e5, -7e5, 14e5), square_at(-9e14, 2e13, 14e5))
+  for colors in tile.color_count()..=6 {
+    expect_neighbors_to_differ(tile, tile.placements_in_colors(window, colors))
+  }
+}
+
+// This finds neighbors from where their segments land, and not from the links.
+fn expect_neighbors_to_differ(tile: Tile, placements: [Placement]) {
   var colors = Map<[Int; 4], List<Int>>()
-  for placement in tile.placements(window) {
+  for placement in placements {
     points = tile.outline().map(point => placement.transform.apply(point))
     for index, from in points {
       colors.get_or_insert(key(from, points[(index + 1) % points.size]), []).push(placement.color)
@@ -54,6 +66,9 @@ test "a third color is only used where it's needed" {
   is_even =
     tile.outline().all(corner => (meeting.get(corner) else panic("it's in the window")) % 2 == 0)
   expect tile.color_count() == if is_even { 2 } else { 3 }
+  if not is_even {
+    expect tile.placements_in_colors(square_at(0.0, 0.0, 1.0), 2) fails :too_few_colors(3)
+  }
 }
 
 // Artists' finished pictures have these colors. They're of the copies in columns and rows 0 and 1.

@@ -1,5 +1,5 @@
-import interlock { ColorError, Placement, Scheme, Tile, Window }
-import ./helpers { arch, block }
+import interlock { Address, ColorError, Placement, Scheme, Tile, Window }
+import ./helpers { arch, block, curvy }
 
 fn square_at(x: F64, y: F64, side: F64) -> Window { Window { x, y, width: side, height: side } }
 
@@ -91,5 +91,45 @@ test "a program that gives no number has just the two old refusals to match" {
       :bad_window => panic("the window is sound")
       :too_many_tiles(limit) => expect limit == 8
     }
+  }
+}
+
+test "every number of colors repeats, and is shared equally in any block, on every scheme" {
+  tile = Tile(each(Scheme.all))
+  colors = each(tile.color_count()..=6)
+  (x, y) = each((0.0, 0.0), (-4e15, 3e15))
+  placements = tile.placements_in_colors(square_at(x - 2.5e6, y - 2.5e6, 5e6), colors)
+
+  var seen = Map<Address, Int>()
+  for placement in placements {
+    Address { aspect, column, row } = placement.address
+    wrapped = Address { aspect, column: column.floor_mod(colors), row: row.floor_mod(colors) }
+    expect seen.get_or_insert(wrapped, placement.color) == placement.color
+  }
+
+  middle = tile.placements(square_at(x, y, 0.0))[0].address
+  aspects = Set.of(placements.map(placement => placement.address.aspect)).size
+  for (left, down) in [(2, 2), (3, 2), (1, 4)] {
+    copies = block(placements, middle.column - left, middle.row - down, colors)
+    expect tally(copies, colors) == List.filled(colors, aspects * colors)
+  }
+}
+
+test "the number changes only the colors, and the fewest changes nothing, on every scheme" {
+  (tile, window) = (curvy(each(Scheme.all), 3), square_at(-3e5, 2e5, 6e5))
+  plain = tile.placements(window)
+  expect tile.placements_in_colors(window, tile.color_count()) == plain
+  for colors in tile.color_count()..=6 {
+    expect without_colors(tile.placements_in_colors(window, colors)) == without_colors(plain)
+  }
+}
+
+test "for any number, a copy keeps its color through edits and in another window" {
+  scheme = each(Scheme.all)
+  (tile, edited) = (Tile(scheme), curvy(scheme, 11))
+  for colors in tile.color_count()..=6 {
+    before = tile.placements_in_colors(square_at(-2e6, -2e6, 4e6), colors)
+    after = edited.placements_in_colors(square_at(1e5, -4e5, 3e5), colors)
+    expect after.size > 4 and after.all(placement => before.has(placement))
   }
 }
