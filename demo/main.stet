@@ -51,14 +51,14 @@ fn zigzagged(scheme: Scheme) -> Tile {
 
 // Draws the tile once, with its decoration, and then places copies of that. SVG's y points down, so
 // the picture is turned over.
-fn pattern(tile: Tile, window: Window, decoration: Html) -> Html {
+fn pattern(tile: Tile, window: Window, colors: Int, decoration: Html) -> Html {
   points = tile.outline().map(point => {
     position = tile.grid().position(point)
     "{position.x.round()},{position.y.round()}"
   })
 
   var copies = List<Html>()
-  for placement in tile.placements(window) {
+  for placement in tile.placements_in_colors(window, colors) {
     matrix = tile.grid().matrix(placement.transform).map(number => "{number}").join(" ")
     copies.push(
       "<use href='#tile-{Int(tile.scheme)}' transform='matrix({matrix})' fill='{palette[placement.color]}'/>"
@@ -75,14 +75,17 @@ fn pattern(tile: Tile, window: Window, decoration: Html) -> Html {
 
 fn birds() -> Html {
   eye: Html = "<circle cx='107000' cy='119000' r='3500' fill='#1d2730' stroke='white'/>"
-  flock = pattern(bird(), Window { x: 0.0, y: 0.0, width: 900_000.0, height: 600_000.0 }, eye)
+  window = Window { x: 0.0, y: 0.0, width: 900_000.0, height: 600_000.0 }
+  flock = pattern(bird(), window, palette.size, eye)
   "<svg xmlns='http://www.w3.org/2000/svg' width='1200' height='800'>{flock}</svg>"
 }
 
 fn gallery() -> Html {
   var panels = List<Html>()
   for index, scheme in Scheme.all {
-    picture = pattern(zigzagged(scheme), Window { x: 0.0, y: 0.0, width: 5e5, height: 5e5 }, "")
+    tile = zigzagged(scheme)
+    window = Window { x: 0.0, y: 0.0, width: 5e5, height: 5e5 }
+    picture = pattern(tile, window, tile.color_count(), "")
     (x, y) = (10 + index % 7 * 230, 10 + index / 7 * 250)
     panels.push("""
       <svg x="{x}" y="{y}" width="220" height="220">{picture}</svg>

@@ -1,7 +1,7 @@
-test "the birds have two colors, and each has an eye" {
+test "the birds have three colors, and each has an eye" {
   picture = birds().text()
-  expect picture.contains(palette[0]) and picture.contains(palette[1])
-  expect not picture.contains(palette[2]) and picture.contains("<circle")
+  expect palette.all(color => picture.contains(color))
+  expect picture.contains("<circle")
 }
 
 test "the bird's head and breast are round, and its beak and feathers are sharp" {
