@@ -19,8 +19,9 @@ fn main() {
   tile.move_point(id, Point { ..point, x: point.x + 1 })
   lap("points after a drag", tile.outline().size, 983_040, edit start)
 
-  placements = tile.placements(Window { x: 6e4, y: 6e4, width: 1197e5, height: 1197e5 })
-  lap("placements", placements.size, 998_001, edit start)
+  window = Window { x: 6e4, y: 6e4, width: 1197e5, height: 1197e5 }
+  lap("placements", tile.placements(window).size, 998_001, edit start)
+  lap("placements in six colors", tile.placements_in_colors(window, 6).size, 998_001, edit start)
 
   // These are the outline check's worst cases, since each tooth is in thousands of bounding boxes.
   var comb = Tile(:diamond_flip)
