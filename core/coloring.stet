@@ -149,7 +149,7 @@ pub proof fn colors_repeat(coloring: Coloring, a: Address, b: Address, right: In
   require b.column == a.column + right * coloring.count, b.row == a.row + up * coloring.count
   claim color_at(coloring, a.aspect, a.column, a.row)
       == color_at(coloring, b.aspect, b.column, b.row) by {
-    cases coloring.count == 2
+    cases coloring.count
   }
 }
 

@@ -36,6 +36,11 @@ pub type Layout {
 // The coloring with the fewest colors.
 pub fn Layout.default_coloring(self) -> read Coloring { @colorings[0] }
 
+// The coloring that has this many colors, for a number that has one.
+pub spec fn coloring_of(layout: Layout, colors: Int) -> Coloring {
+  layout.colorings.get(colors - layout.colorings[0].count) else layout.colorings[0]
+}
+
 // Whether an edge and another one name each other as partners, by links that undo each other.
 pub spec fn is_paired(links: [Link], edge: Int) -> Bool {
   if not (0 <= edge < links.size) or links[edge].partner >= links.size { return false }

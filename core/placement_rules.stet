@@ -4,9 +4,20 @@ part of placements
 
 // Whether a placement has the transform and the color that go with its address.
 pub spec fn is_genuine(layout: Layout, placement: Placement) -> Bool {
-  Placement { address, transform, color } = placement
-  is_at(layout.cell, address, transform)
-    and color == color_at(layout.default_coloring(), address.aspect, address.column, address.row)
+  is_at(layout.cell, placement.address, placement.transform)
+    and is_colored_by(layout.default_coloring(), placement)
+}
+
+pub spec fn is_colored_by(coloring: Coloring, placement: Placement) -> Bool {
+  Address { aspect, column, row } = placement.address
+  placement.color == color_at(coloring, aspect, column, row)
+}
+
+// Whether two lists differ only in their colors.
+pub spec fn are_same_copies(a: [Placement], b: [Placement]) -> Bool {
+  a.size == b.size and every index in 0..a.size {
+    a[index].address == b[index].address and a[index].transform == b[index].transform
+  }
 }
 
 // Whether a link lays one of `b`'s edges on its partner in `a`.
@@ -15,8 +26,9 @@ pub spec fn share_an_edge(links: [Link], a: Placement, b: Placement) -> Bool {
 }
 
 // This holds even of placements from different windows.
-pub proof fn colors_differ(layout: Layout, a: Placement, b: Placement) {
-  require is_genuine(layout, a), is_genuine(layout, b)
+pub proof fn colors_differ(layout: Layout, coloring: Coloring, a: Placement, b: Placement) {
+  require layout.colorings.has(coloring), is_colored_by(coloring, a), is_colored_by(coloring, b)
+  require is_at(layout.cell, a.address, a.transform), is_at(layout.cell, b.address, b.transform)
   claim if share_an_edge(layout.links, a, b) { a.color != b.color }
 
   moves = layout.links.map(link => link.transform)
@@ -25,7 +37,7 @@ pub proof fn colors_differ(layout: Layout, a: Placement, b: Placement) {
   } by {
     if composes(a.transform, moves[edge], b.transform) {
       neighbors_differ(
-        layout.default_coloring(),
+        coloring,
         layout.cell,
         moves,
         moves[edge],

@@ -5,7 +5,7 @@ part placement_rules
 import ./cell { Address, is_at }
 import ./coloring { Color, ColorCount, Coloring, color_at, max_colors, neighbors_differ }
 import ./lattice { Grid, Point, Transform, composes, maps }
-import ./layout { Layout, Link }
+import ./layout { Layout, Link, coloring_of }
 import ./outline { Bounds }
 
 // A rectangle of the plane, from (x, y) to (x + width, y + height).
@@ -170,6 +170,10 @@ fn placement_at(layout: Layout, address: Address) -> Placement {
 }
 
 pub fn coloring_with(layout: Layout, colors: Int) -> read Coloring fails ColorError {
+  claim if succeeds {
+    result == coloring_of(layout, colors) and result.count == colors
+  }
+
   if not (2 <= colors <= max_colors) { fail :bad_color_count }
   fewest = layout.default_coloring().count
   if colors < fewest { fail :too_few_colors(fewest) }
@@ -177,6 +181,9 @@ pub fn coloring_with(layout: Layout, colors: Int) -> read Coloring fails ColorEr
 }
 
 pub fn recolor(edit placements: [Placement], coloring: Coloring) {
+  claim are_same_copies(old placements, placements)
+  claim every placement in placements { is_colored_by(coloring, placement) }
+
   for edit placement in placements { placement.color = coloring.color(placement.address) }
 }
 

@@ -8,15 +8,15 @@ import ./coloring { ColorCount, color_changes_across, color_of, colors_repeat }
 import ./corners { are_linked, with_corner_at }
 import ./curves { Mark, is_curved, max_curved_points, runs_through, traced }
 import ./lattice { Grid, Point, Position, Transform, flips, maps }
-import ./layout { Link, is_paired, layout_of }
+import ./layout { Link, coloring_of, is_paired, layout_of }
 import ./outline {
   Contact, find_contact, following, is_in_range, is_real, is_simple, max_coordinate,
 }
 import ./picking { PointId, nearest_point, nearest_segment, piece_with }
 import ./placements {
-  ColorError, Extremes, Placement, Window, WindowError, coloring_with, colors_differ, covering,
-  drawn_copy_may_show, is_drawn_in, is_genuine, is_sound, lists, may_show, recolor, share_an_edge,
-  view_of,
+  ColorError, Extremes, Placement, Window, WindowError, are_same_copies, coloring_with,
+  colors_differ, covering, drawn_copy_may_show, is_colored_by, is_drawn_in, is_genuine, is_sound,
+  lists, may_show, recolor, share_an_edge, view_of,
 }
 import ./scheme { Scheme }
 import ./zigzag { Repeats, Zigzag, is_spread, stride_of, zigzag_spreads, zigzagged }
@@ -189,7 +189,7 @@ pub fn Tile.placements(self, window: Window, max_tiles: Size = 1_000_000) -> Lis
       if share_an_edge(layout.links, a, b) { a.color != b.color }
     }
   } by {
-    colors_differ(layout, a, b)
+    colors_differ(layout, layout.default_coloring(), a, b)
   }
 
   placements
@@ -203,6 +203,33 @@ pub fn Tile.placements_in_colors(
   colors: Int,
   max_tiles: Size = 1_000_000,
 ) -> List<Placement> fails WindowError | ColorError {
+  spec layout = layout_of(@scheme)
+  claim if not is_sound(window) {
+    fails :bad_window
+  } else if not (2 <= colors <= 6) {
+    fails :bad_color_count
+  } else if colors < @color_count() {
+    fails :too_few_colors(_)
+  } else if @placements(window, max_tiles) returns plain {
+    succeeds and are_same_copies(plain, result) and (colors != @color_count() or result == plain)
+  } else {
+    fails :too_many_tiles(_)
+  }
+
+  claim if succeeds {
+    every placement in result {
+      is_colored_by(coloring_of(layout, colors), placement) and placement.color < colors
+    }
+  }
+
+  claim if succeeds {
+    every a in result {
+      every b in result {
+        if share_an_edge(layout.links, a, b) { a.color != b.color }
+      }
+    }
+  }
+
   if colors == @color_count() { return @placements(window, max_tiles) }
 
   // A bad window is reported before a bad number, and too many tiles after it.
@@ -210,6 +237,14 @@ pub fn Tile.placements_in_colors(
   coloring = coloring_with(layout_of(@scheme), colors)
   var placements = @placements(window, max_tiles)
   recolor(edit placements, coloring)
+  prove every a in placements {
+    every b in placements {
+      if share_an_edge(layout.links, a, b) { a.color != b.color }
+    }
+  } by {
+    colors_differ(layout, coloring, a, b)
+  }
+
   placements
 }
 

@@ -314,13 +314,14 @@ pub proof fn no_drawn_copy_is_missing(
 }
 
 // Anywhere in the plane, each edge of a copy has a copy of another color against it, end to end.
-pub proof fn no_edge_is_left_open(tile: Tile, site: Site, edge: Int) {
+pub proof fn no_edge_is_left_open(tile: Tile, colors: Int, site: Site, edge: Int) {
+  require tile.color_count() <= colors <= 6
   require 0 <= site.aspect < layout_of(tile.scheme).cell.aspects.size, 0 <= edge < tile.edges.size
 
   spec layout = layout_of(tile.scheme)
+  spec coloring = coloring_of(layout, colors)
   claim any other: Site {
-    lies_against(tile, site, edge, other)
-      and color_of(layout.default_coloring(), other) != color_of(layout.default_coloring(), site)
+    lies_against(tile, site, edge, other) and color_of(coloring, other) != color_of(coloring, site)
   }
 
   link = layout.links[layout.links[edge].partner]
@@ -328,13 +329,7 @@ pub proof fn no_edge_is_left_open(tile: Tile, site: Site, edge: Int) {
   prove is_copy(edges[layout.links[edge].partner], link, edges[edge])
   prove lies_against(tile, site, edge, site_across(layout.cell, site, link.transform))
   moves = layout.links.map(each_link => each_link.transform)
-  color_changes_across(
-    layout.default_coloring(),
-    layout.cell,
-    moves,
-    moves[layout.links[edge].partner],
-    site,
-  )
+  color_changes_across(coloring, layout.cell, moves, moves[layout.links[edge].partner], site)
 }
 
 // The other copy has its partner edge on the same points. They run opposite ways unless just one
@@ -352,21 +347,46 @@ spec fn lies_against(tile: Tile, site: Site, edge: Int, other: Site) -> Bool {
   }
 }
 
-// A caller who slides a placement by `color_count()` repeats finds the same color there.
+// A caller who slides a placement by as many repeats as there are colors finds the same color
+// there.
 pub proof fn colors_repeat_by_their_count(
   tile: Tile,
+  colors: Int,
   a: Placement,
   b: Placement,
   right: Int,
   up: Int,
 ) {
-  spec layout = layout_of(tile.scheme)
+  spec coloring = coloring_of(layout_of(tile.scheme), colors)
 
-  require is_genuine(layout, a), is_genuine(layout, b), b.address.aspect == a.address.aspect
-  require b.address.column == a.address.column + right * tile.color_count()
-  require b.address.row == a.address.row + up * tile.color_count()
+  require tile.color_count() <= colors <= 6
+  require is_colored_by(coloring, a),
+    is_colored_by(coloring, b),
+    b.address.aspect == a.address.aspect
+  require b.address.column == a.address.column + right * colors
+  require b.address.row == a.address.row + up * colors
 
   claim a.color == b.color
 
-  colors_repeat(layout.default_coloring(), a.address, b.address, right, up)
+  colors_repeat(coloring, a.address, b.address, right, up)
+}
+
+// The harm, with no word of colorings: a copy changes color as the artist pans or edits.
+pub proof fn no_copy_changes_color(
+  tile: Tile,
+  window: Window,
+  max_tiles: Size,
+  edited: Tile,
+  new_window: Window,
+  new_max_tiles: Size,
+  colors: Int,
+) {
+  require edited.scheme == tile.scheme
+  claim if tile.placements_in_colors(window, colors, max_tiles) returns before {
+    if edited.placements_in_colors(new_window, colors, new_max_tiles) returns after {
+      every a in before {
+        every b in after { a.address != b.address or a.color == b.color }
+      }
+    }
+  }
 }
