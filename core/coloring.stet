@@ -33,7 +33,7 @@ pub fn Coloring.color(self, address: Address) -> Color {
 // `moves` takes a tile to a neighbor. Callers see the first that's found, so the order has to stay.
 pub fn find_coloring(cell: Cell, moves: [Transform], count: ColorCount) -> Coloring? {
   claim if result is some(coloring) {
-    coloring.count == count and keeps_apart(coloring, cell, moves)
+    coloring.count == count and keeps_apart(coloring, cell, moves) and starts_even(coloring, cell)
   }
 
   places = cell.aspects.size
@@ -53,7 +53,7 @@ pub fn find_steps(
   first_colors: [Color],
 ) -> Coloring? {
   claim if result is some(coloring) {
-    coloring.count == count and keeps_apart(coloring, cell, moves)
+    coloring.count == count and keeps_apart(coloring, cell, moves) and starts_even(coloring, cell)
   }
 
   for per_row in 0..count {
@@ -68,20 +68,28 @@ pub fn find_steps(
 
 // Whether each color is on equally many tiles of the first `count` by `count` repeats.
 fn Coloring.is_even(self, cell: Cell) -> Bool {
-  for color in 0..@count {
-    var tiles = 0
-    for aspect in 0..cell.aspects.size {
-      for row in 0..@count {
-        for column in 0..@count {
-          if @color(Address { aspect, column, row }) == color { tiles += 1 }
-        }
-      }
-    }
+  claim if result { starts_even(self, cell) }
 
-    if tiles != cell.aspects.size * @count { return false }
+  for color in 0..@count {
+    if @count_in_first_block(cell, color) != cell.aspects.size * @count { return false }
   }
 
   true
+}
+
+fn Coloring.count_in_first_block(self, cell: Cell, color: Color) -> Int {
+  claim result == tiles_in_block(self, cell, 0, 0, color)
+
+  var tiles = 0
+  for aspect in 0..cell.aspects.size {
+    for row in 0..@count {
+      for column in 0..@count {
+        if @color(Address { aspect, column, row }) == color { tiles += 1 }
+      }
+    }
+  }
+
+  tiles
 }
 
 fn Coloring.suits(self, cell: Cell, moves: [Transform]) -> Bool {
@@ -141,6 +149,56 @@ spec fn differs_across(
   not turns_compose(own, move, first)
     or color_at(coloring, aspect, 0, 0)
       != color_at(coloring, other, x.floor_div(cell.width), y.floor_div(cell.height))
+}
+
+// How many tiles have a color, in the `count` by `count` repeats from a column and a row on.
+pub spec fn tiles_in_block(
+  coloring: Coloring,
+  cell: Cell,
+  column: Int,
+  row: Int,
+  color: Int,
+) -> Int {
+  range_list(0, cell.aspects.size).sum(aspect => {
+    range_list(0, coloring.count).sum(up => {
+      range_list(0, coloring.count).count(right => {
+        color_at(coloring, aspect, column + right, row + up) == color
+      })
+    })
+  })
+}
+
+pub spec fn starts_even(coloring: Coloring, cell: Cell) -> Bool {
+  every color in 0..coloring.count {
+    tiles_in_block(coloring, cell, 0, 0, color) == cell.aspects.size * coloring.count
+  }
+}
+
+// What holds of the first block holds of any, since sliding a block only swaps its colors around.
+pub proof fn every_block_is_even(
+  coloring: Coloring,
+  cell: Cell,
+  column: Int,
+  row: Int,
+  color: Int,
+) {
+  require starts_even(coloring, cell), 0 <= color < coloring.count
+  claim tiles_in_block(coloring, cell, column, row, color) == cell.aspects.size * coloring.count
+
+  before = (color - column * coloring.per_column - row * coloring.per_row).floor_mod(coloring.count)
+  prove every aspect: Int {
+    every up: Int {
+      every right: Int {
+        (color_at(coloring, aspect, column + right, row + up) == color)
+          == (color_at(coloring, aspect, right, up) == before)
+      }
+    }
+  } by {
+    cases coloring.count
+  }
+
+  prove tiles_in_block(coloring, cell, column, row, color)
+    == tiles_in_block(coloring, cell, 0, 0, before)
 }
 
 // Sliding by `count` cells, any number of times along either axis, keeps every color.

@@ -2,7 +2,7 @@
 // All of it is worked out when the package is built.
 
 import ./cell { Cell, keeps_pattern }
-import ./coloring { Coloring, find_coloring, find_steps, keeps_apart, max_colors }
+import ./coloring { Coloring, find_coloring, find_steps, keeps_apart, max_colors, starts_even }
 import ./lattice { Grid, Point, Transform, composes, flips, identity }
 import ./outline { following }
 import ./scheme { Scheme }
@@ -32,6 +32,7 @@ pub type Layout {
   claim every coloring in @colorings {
     keeps_apart(coloring, @cell, @links.map(link => link.transform))
   }
+  claim every coloring in @colorings { starts_even(coloring, @cell) }
 
 // The coloring with the fewest colors.
 pub fn Layout.default_coloring(self) -> read Coloring { @colorings[0] }

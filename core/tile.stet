@@ -4,7 +4,9 @@
 part area, tile_rules
 
 import ./cell { Address, Site, placed, site_across }
-import ./coloring { ColorCount, color_changes_across, color_of, colors_repeat }
+import ./coloring {
+  ColorCount, color_changes_across, color_of, colors_repeat, every_block_is_even, tiles_in_block,
+}
 import ./corners { are_linked, with_corner_at }
 import ./curves { Mark, is_curved, max_curved_points, runs_through, traced }
 import ./lattice { Grid, Point, Position, Transform, flips, maps }

@@ -371,6 +371,19 @@ pub proof fn colors_repeat_by_their_count(
   colors_repeat(coloring, a.address, b.address, right, up)
 }
 
+// In any block of `colors` by `colors` repeats, each color has an equal share of the copies.
+pub proof fn colors_are_used_equally(tile: Tile, colors: Int, column: Int, row: Int, color: Int) {
+  require tile.color_count() <= colors <= 6, 0 <= color < colors
+
+  spec layout = layout_of(tile.scheme)
+  spec coloring = coloring_of(layout, colors)
+  claim coloring.count == colors
+  claim tiles_in_block(coloring, layout.cell, column, row, color)
+    == layout.cell.aspects.size * colors
+
+  every_block_is_even(coloring, layout.cell, column, row, color)
+}
+
 // The harm, with no word of colorings: a copy changes color as the artist pans or edits.
 pub proof fn no_copy_changes_color(
   tile: Tile,
