@@ -193,8 +193,6 @@ pub proof fn every_block_is_even(
           == (color_at(coloring, aspect, right, up) == before)
       }
     }
-  } by {
-    cases coloring.count
   }
 
   prove tiles_in_block(coloring, cell, column, row, color)
