@@ -1,5 +1,5 @@
 # interlock
-A Stet package for interlocking shapes that repeat, like Escher's birds and lizards. Pick a tiling scheme and reshape one tile. Its partner edges follow, so its copies always fit together by sliding, turning or flipping. You get back the tile, the placements that cover a window, and colors that keep neighbors different.
+A Stet package for interlocking shapes that repeat, like Escher's birds and lizards. Pick a tiling scheme and reshape one tile. Its partner edges follow, so its copies always fit together by sliding, turning or flipping. You get back the tile, the placements that cover a window, and up to six colors that keep neighbors different.
 
 Add it to your program with `stet add DIR art/interlock`, where DIR is this folder.
 
@@ -22,13 +22,14 @@ fn main() {
   // Draw this shape once for each placement, with its matrix and its color.
   shape = tile.outline().map(point => tile.grid().position(point))
   Console.print("{shape.size} points")
-  for placement in tile.placements(Window { x: 0.0, y: 0.0, width: 3e5, height: 2e5 }) {
+  window = Window { x: 0.0, y: 0.0, width: 3e5, height: 2e5 }
+  for placement in tile.placements_in_colors(window, 4) {
     Console.print("color {placement.color} at {tile.grid().matrix(placement.transform)}")
   }
 }
 ```
 
-demo/main.stet draws SVG pictures of a flock of birds, and of every scheme:
+demo/main.stet draws SVG pictures of a flock of birds in three colors, and of every scheme:
 
     stet build demo/main.stet -o tmp/demo
     tmp/demo > tmp/birds.svg
@@ -48,6 +49,7 @@ demo/main.stet draws SVG pictures of a flock of birds, and of every scheme:
 | `zigzag(edge, rule, repeats, rounds)` | Replaces the straight line between each two placed points with `repeats` copies of a rule, and applies it again to the result in each further round. Use `Zigzag.lightning()`, `snowflake()` or `battlement()`, or list your own `Offset`s. The new bends are sharp, or with `mark: :smooth` they draw waves. |
 | `outline()`, `links()` | Return every point in order, with the curves' points, and each edge's partner with the transform that lays it there. |
 | `placements(window)` | Returns each copy whose bounding box meets the window, with a transform and a color below `color_count()`, which is 2 or 3. |
+| `placements_in_colors(window, n)` | Returns the same copies, in the same order, with colors from 0 to n - 1. |
 | `point_near(position, radius)`, `segment_near(position, radius)` | Find the placed point, or the piece of the outline, that's under a pointer. To edit through any copy, undo its `transform` with `inverse()` first. |
 | `Tile.from_edges(scheme, edges, marks)` | Makes a saved tile again from those three fields. Without `marks`, every bend is sharp. For undo, just keep a copy of the tile. |
 
@@ -55,9 +57,11 @@ An edit that can't be made fails with a `Refusal`. `:touches_itself` holds two s
 
 **Curves.** A piece with two sharp ends is straight, and any other is a cubic Bézier curve in the plane. At a smooth end, its handle is parallel to the line through that bend's two neighbors, and a third as long as the distance between the piece's ends. At a sharp end, it's halfway to the other end's handle. `outline()` follows a curve by straight lines between lattice points, to within 10 steps. Refusals, placements and `segment_near` all go by that outline.
 
+**Colors.** You can have from 2 to 6, and any other number fails with the `ColorError` `:bad_color_count`. `color_count()` is the fewest that keep a scheme's neighbors different. It's 3 on the 14 schemes where an odd number of tiles meet at a corner, and there 2 fails with `:too_few_colors`. A bad window is reported before either, and too many tiles after. With n colors, each is on equally many copies in any block of n by n of the pattern's repeats, which a placement's `address` counts in columns and rows.
+
 **Coordinates.** A `Point` is on the tile's lattice, in whole numbers, so copies are exact. Some schemes have a triangular lattice, whose axes are 60 degrees apart. Windows and `Position`s are in the ordinary plane, and `tile.grid()` converts with `position`, `snap` and `matrix`.
 
-**Limits.** A tile's coordinates stay within 1,000,000,000 either way, which is some 8,000 tiles, and a window within 2^52. `zigzag` has a `max_points` and `placements` a `max_tiles`, each a million unless you pass another. A tile with any smooth bend has a million outline points at most, whatever `max_points` is. An edit of a million-point outline takes about 0.2 s, with or without curves, and a million placements 0.02 s. Long segments packed side by side, as in a spiral or a slanting comb, are slower to check: about 0.2 s for 40,000 points, and 10 s for a million. A tile that's stretched along a diagonal has a large bounding box, so its placements include many copies that are out of sight. One that's 100 tiles long gets 10,000 for the smallest window, and at 1,000 long it needs a larger `max_tiles`.
+**Limits.** A tile's coordinates stay within 1,000,000,000 either way, which is some 8,000 tiles, and a window within 2^52. `zigzag` has a `max_points` and both calls for placements a `max_tiles`, each a million unless you pass another. A tile with any smooth bend has a million outline points at most, whatever `max_points` is. An edit of a million-point outline takes about 0.2 s, with or without curves, and a million placements 0.02 s, or 0.03 s in more than the fewest colors. Long segments packed side by side, as in a spiral or a slanting comb, are slower to check: about 0.2 s for 40,000 points, and 10 s for a million. A tile that's stretched along a diagonal has a large bounding box, so its placements include many copies that are out of sight. One that's 100 tiles long gets 10,000 for the smallest window, and at 1,000 long it needs a larger `max_tiles`.
 
 ## Schemes
 `Scheme.all` has Heesch's 28 types, and `scheme.symbol` is his name for one. Each name below begins with a shape, as in `:hexagon_third_turn`.
@@ -94,8 +98,11 @@ An edit that can't be made fails with a `Refusal`. `:touches_itself` holds two s
 - `set_bends` is refused only if there's no such edge, or no tile at all has those bends and marks. With no smooth bend, that's when the new outline would be out of range or fail the outline check. That a curved one isn't refused as too many points before it has a million is only tested.
 
 **Copies**
-- Anywhere in the plane, each edge of a copy has another copy's partner edge against it, point for point, from the other side, and the two differ in color. So do any two placements that a link lays side by side. These rest on checks of one repeat of each scheme, which are made when the package is built.
-- Colors are below `color_count()`, and are the same again after that many of the pattern's repeats, along either axis.
+- Anywhere in the plane, each edge of a copy has another copy's partner edge against it, point for point, from the other side, and the two differ in color, however many colors there are. So do any two placements that a link lays side by side. These rest on checks of one repeat of each scheme, which are made when the package is built.
+- With n colors, or `color_count()` if no number is given, every color is below n, and is the same again after n of the pattern's repeats, along either axis.
+- In any block of n by n repeats, each color is on equally many copies. That rests on a count of one block for each scheme and number, which is made when the package is built.
+- For one scheme and number of colors, an address has the same color in every window, however the tile was edited.
+- `placements_in_colors` refuses a bad window, then a number that isn't from 2 to 6, and then one below `color_count()`. Otherwise it succeeds just when `placements` does, with the same addresses and transforms in the same order. Given `color_count()`, it has the same colors too.
 - When `placements` succeeds, it lists no address twice, and leaves out no copy whose bounding box meets the window. Within 2^48 steps of the origin, that's proved of the positions that `grid.position` gives, rounding and all. Farther out, it's proved of the window once its sides are rounded outward to the lattice, and that floats lose nothing on the way is only tested.
 - A window is refused as `:bad_window` just when its size is negative, or a side isn't a number within 2^52.
 
@@ -104,7 +111,7 @@ An edit that can't be made fails with a `Refusal`. `:touches_itself` holds two s
 - The whole outline is within 10 steps of the true curve, has the placed points in order, and has no extra points on a straight piece. That's compared with a separate formula, on all 28 schemes, and on single edges from a few steps across to the whole range.
 - Two placed points at one place are refused when the tile has curves.
 - Any two copies that share a segment differ in color, since an edge has only one copy against it.
-- Each scheme starts as the shape that it's named for, and its links are rigid moves that match its Heesch symbol. Its colors are as few as will do.
+- Each scheme starts as the shape that it's named for, and its links are rigid moves that match its Heesch symbol. Its `color_count()` is as few as will do, so 2 colors are only refused where they can't work. With that many, it has the colors that it had before there was a choice.
 - Edits other than `set_bends` aren't refused when they're sound, and only the corners that the pattern turns about are pinned. Adding, dragging and removing are compared with a model, on tiles with no curves.
 - `max_points` and `max_tiles` are exact, and each placement's bounding box comes within a step or two of its window.
 - The ready-made zigzags' shapes, picking, `position`, `matrix` and `inverse`. Zigzags and the picking of straight pieces are compared with separate formulas, on all 28 schemes, and each curved piece is picked at its ends and middle.
