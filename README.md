@@ -81,38 +81,45 @@ An edit that can't be made fails with a `Refusal`. `:touches_itself` holds two s
 | Flips in two directions | `_double_flip` | square, pentagon, hexagon |
 
 ## What's proved
+Some of these rules rest on checks of each scheme, which are made when the package is built: that copies lie against each other, that neighbors differ in color, and that colors are used equally. Three gaps apply to all the rules:
+- They're about calls that don't panic. That nothing overflows within the limits is only tested, but an overflow would panic, and not give a wrong answer.
+- They're about points on the lattice. That links are rigid moves, and that `position` and `matrix` put things in the right place in the plane, is only tested.
+- They're about `outline()`, and not the true curves that it follows, unless they say so.
+
 **Tiles**
-- In every tile, each edge's partner is its exact copy under the edge's link, point for point, with its marks and its curves. For a bend or a curve, that follows from how it's made. For a dragged corner or a loaded tile, it's checked on every call.
-- Every tile's outline is closed, stays in range, and never touches or crosses itself. That's checked on every edit, and the check is proved to miss nothing.
-- The outline depends only on the scheme, placed points and marks, and has every placed point. With no smooth bend it has no others, and with any it has a million at most. Corners are sharp.
-- The lines that are made for a curved piece, and the Bézier curve with that piece's ends and handles, are within 9 steps of each other all along. The tenth step is for snapping the handles to the lattice. Finding the handles, and joining the pieces' lines into the outline, is only tested.
-- The outline check raises no false alarm. The two segments that it names are in the outline that it was given, and share a place other than their joint.
+- Each edge's partner is its exact copy, point for point, with its marks and its curves. For a dragged corner or a loaded tile, that's checked on every call.
+- The outline is closed, stays in range, and never touches or crosses itself. That's checked on every edit, and the check is proved to miss nothing.
+- That check raises no false alarm. The two segments that it names really do touch, somewhere other than at their joint.
+- The outline depends only on the scheme, placed points and marks, and passes through every placed point. With no smooth bend it has no other points, and with any it has a million at most. Corners are sharp.
+- The outline is within 10 steps of the true curves. Only part of that is proved: once a piece's handles are on the lattice, the lines that are made for it are within 9 steps of its curve. Finding the handles, and joining the pieces into the outline, is only tested.
 - All tiles of a scheme have the same area, and run the same way round, however they were edited or loaded.
-- `from_edges` keeps the scheme, edges and marks that it's given, and never refuses a tile's own. Without marks, it makes every bend sharp.
+- `from_edges` keeps the scheme, edges and marks that it's given, and never refuses those of an existing tile. Without marks, it makes every bend sharp.
 
 **Edits**
 - A refused edit leaves the tile as it was, and no edit changes the scheme.
-- An accepted `add_point`, `remove_point`, `set_bends`, `mark_bend`, `mark_bends` or drag of a bend gives the edge just the points and marks that the table above says, and changes no other edge but its partner.
-- An accepted drag of a corner puts it where it was asked to. Every bend and mark stays, and so does every corner that no chain of links ties to it.
-- An accepted `zigzag` gives each segment the rule's bends, in order, for each repeat and round, and changes no other edge but its partner. The old points keep their marks, and the new ones get the mark that was asked for. If the tile then has curves, its outline is within `max_points`. Each bend is snapped to the lattice, which moves one that's in range by no more than 0.5001 of a step or a row. This takes `grid.position` as right, which is only tested.
-- `set_bends` is refused only if there's no such edge, or no tile at all has those bends and marks. With no smooth bend, that's when the new outline would be out of range or fail the outline check. That a curved one isn't refused as too many points before it has a million is only tested.
+- An accepted `add_point`, `remove_point`, `set_bends`, `mark_bend`, `mark_bends` or drag of a bend gives the edge just the points and marks that were asked for. No other edge changes but its partner.
+- An accepted drag of a corner puts it where it was asked to go. Only the corners that are linked to it may follow, and every bend and mark stays.
+- An accepted `zigzag` draws the rule's bends in order, for each repeat and round, and changes no other edge but its partner. Snapping to the lattice moves each bend by about half a step at most, across and up. Old points keep their marks, and new ones get the mark that was asked for. If the tile then has curves, its outline is within `max_points`.
+- A sound edit isn't refused. That's proved just for `set_bends`, when the tile would have no smooth bend. Given an edge that exists, and a mark for each bend or none at all, it's refused only if the outline would be out of range or touch itself. For other edits, and for curves, it's only tested.
 
 **Copies**
-- Anywhere in the plane, each edge of a copy has another copy's partner edge against it, point for point, from the other side, and the two differ in color, however many colors there are. So do any two placements that a link lays side by side. These rest on checks of one repeat of each scheme, which are made when the package is built.
-- With n colors, or `color_count()` if no number is given, every color is below n, and is the same again after n of the pattern's repeats, along either axis.
-- In any block of n by n repeats, each color is on equally many copies. That rests on a count of one block for each scheme and number, which is made when the package is built.
-- For one scheme and number of colors, an address has the same color in every window, however the tile was edited.
-- `placements_in_colors` refuses a bad window, then a number that isn't from 2 to 6, and then one below `color_count()`. Otherwise it succeeds just when `placements` does, with the same addresses and transforms in the same order. Given `color_count()`, it has the same colors too.
-- When `placements` succeeds, it lists no address twice, and leaves out no copy whose bounding box meets the window. Within 2^48 steps of the origin, that's proved of the positions that `grid.position` gives, rounding and all. Farther out, it's proved of the window once its sides are rounded outward to the lattice, and that floats lose nothing on the way is only tested.
+- Anywhere in the plane, each edge of a copy has another copy against it, point for point, from the other side.
+- When `placements` succeeds, it lists no address twice, and leaves out no copy whose bounding box meets the window. For coordinates beyond 2^48, that rounding loses no copy is only tested.
 - A window is refused as `:bad_window` just when its size is negative, or a side isn't a number within 2^52.
+
+**Colors.** Here n is the number that you ask for, or `color_count()` if you give none.
+- A copy differs in color from the one that's against each of its edges.
+- Every color is below n, and in any block of n by n repeats, each is on equally many copies.
+- The colors are the same again after n of the pattern's repeats, along either axis.
+- For one scheme and one n, a copy has the same color in every window, however the tile was edited.
+- `placements_in_colors` refuses a bad window first, then a number that isn't from 2 to 6, and then one below `color_count()`. Otherwise it succeeds just when `placements` does, with the same copies in the same order. Given `color_count()`, it has the same colors too.
 
 ## What's only tested
 - Copies cover the plane with no gap or overlap. That should follow from the sound outline, the matched edges and the fixed area, but that last step isn't proved. It's tested on all 28 schemes, by area and at sampled spots: after small edits, with and without curves, after any corners that aren't pinned are dragged up to 25 tiles away, and on loaded edges that no edit made.
 - The whole outline is within 10 steps of the true curve, has the placed points in order, and has no extra points on a straight piece. That's compared with a separate formula, on all 28 schemes, and on single edges from a few steps across to the whole range.
 - Two placed points at one place are refused when the tile has curves.
-- Any two copies that share a segment differ in color, since an edge has only one copy against it.
+- An edge has only one copy against it, so any two copies that share a segment differ in color.
 - Each scheme starts as the shape that it's named for, and its links are rigid moves that match its Heesch symbol. Its `color_count()` is as few as will do, so 2 colors are only refused where they can't work. With that many, it has the colors that it had before there was a choice.
-- Edits other than `set_bends` aren't refused when they're sound, and only the corners that the pattern turns about are pinned. Adding, dragging and removing are compared with a model, on tiles with no curves.
-- `max_points` and `max_tiles` are exact, and each placement's bounding box comes within a step or two of its window.
+- Sound edits aren't refused, and only the corners that the pattern turns about are pinned. Adding, dragging and removing are compared with a model, on tiles with no curves. With curves, there are only single examples, such as a tile at the limit of a million points.
+- `max_points` and `max_tiles` are exact, so nothing that's within them is refused for its size. Each placement's bounding box comes within a step or two of its window.
 - The ready-made zigzags' shapes, picking, `position`, `matrix` and `inverse`. Zigzags and the picking of straight pieces are compared with separate formulas, on all 28 schemes, and each curved piece is picked at its ends and middle.
-- Nothing overflows within the limits. That's also checked as it runs, so an overflow would panic and not give a wrong answer. The proofs are about calls that don't panic.
