@@ -36,3 +36,29 @@ All of it went through a program that imports the package, and isn't committed.
 - About 3,400 windows on those tiles, in every number of colors, out to 4e15 and so beyond what's proved. Each sampled spot was in just one copy, copies that share a segment differed in color, and `max_tiles` was exact. Picking, `matrix` and `inverse` agreed with the model.
 - The largest and smallest Ints as points and ids, NaN and infinities in windows, pointers and zigzags, huge `repeats` and `rounds`, and windows that are one long line. Scribbles and repeated points of nearly a million were refused within a second, and a comb of 160,000 points was accepted in 2.3 s.
 - Saving and loading through JSON on all 28 schemes, README.md's example, and the demo, whose birds are in three colors, 21 of each.
+
+## 2027-01-08, a second review, of a0c912f
+
+### Bugs
+I found no new bug in the code, and one wrong number in its description.
+
+**1. README.md and NOTES.md say that 14 schemes refuse 2 colors, and 15 do.**
+- **Input.** Call `Tile(scheme).placements_in_colors(window, 2)` for each of `Scheme.all`.
+- **What it did.** It failed with `:too_few_colors` on 15: all seven hexagons, all five pentagons, `:diamond_third_turn`, `:triangle_third_turn` and `:kite_sixth_turn`.
+- **The right answer** is 15, since each of those has a corner where three tiles meet. The 14 is under "Colors" in README.md, and in the open question that NOTES.md puts to the owner.
+
+The first review's bug is still there, and stops a web page too. A page from `stet new DIR web` that edits a tile builds and passes its test, but its `stet release` fails on the same two claims. The package's own `stet release` passes, so it gives no warning of that.
+
+### For the owner to decide
+- **Should a picture of a fair size show the whole palette?** The ticket's rule about n by n repeats holds, but its artist "wants to see all of it in the picture". In the demo's window (0, 0, 900000, 600000) with 6 colors, `:pentagon_quarter_turn` has them on 9, 14, 18, 13, 9 and 0 copies, and `:hexagon_double_flip` on 6, 17, 22, 16, 5 and 0. A border fares worse. On `:square_slide_half_turn`, the window (10000, 10000, 12000000, 120000) has 202 copies in just three of the 6 colors, where `:square_slide` has all six.
+- **Should a bad count be refused, as a bad number of colors is?** A zigzag with `repeats` of 0 or `rounds` of -1, as an editor's slider or box might give, panics in the caller. So does `Int.max_value()` as `max_points` or `max_tiles`, to mean no limit. The parameters' types rule those out, so it's no bug, but README.md doesn't give their ranges, and 0 rounds is accepted.
+
+### What I tried
+I looked where the first review didn't. None of the callers is committed.
+- **Other targets.** The same 44,800 random edits on all 28 schemes, with curves, picking and windows out to 4.4e15, printed the same bytes natively, as JavaScript and as Wasm. A drag on a curved outline of 836 points took about 1 ms in JavaScript. The comb of 160,000 points took 16 s there, 3 s in Wasm and 1.2 s natively. In a small page, waves, a refused drag and undo all worked.
+- **Old programs.** A caller with no curves and no number of colors made 50,400 edits and 840 windows. It got the same refusals, picks, outlines and placements today, before colors (b9810c9) and before curves (e63a22a). Its times differed by no more than this machine's noise, which was large.
+- **Loading.** I gave `from_edges` 84,000 sets of edges that no edit made. About half were cut short, doubled, reversed, shifted, turned, wrongly marked or given another scheme. A separate model agreed on which are accepted, and on each refusal's kind.
+- **Fitting, segment by segment.** For 2,236 of those tiles, on all 28 schemes and in 3 to 6 colors, no two copies crossed. Each segment that starts in the window had just one copy against it, in another color.
+- **Deep zigzags.** I ran the three ready-made rules on each scheme, sharp and smooth, for every number of rounds up to a million points. `max_points` was exact in the 562 cases that I tried. No starting edge takes six rounds of lightning, and most edges that I looked at take only three or four. That's right: in all 948 cases, it was refused just when the unrounded shape crosses itself.
+- **The outline check.** A sound tile of 999,986 points, in nearly flat teeth that all overlap, took 10 s, as README.md says.
+- **The demo.** Both pictures are well-formed XML, and each copy in them names a shape that's there.
