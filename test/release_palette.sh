@@ -1,0 +1,7 @@
+#!/bin/sh
+# Releases a program that has to prove its own lookups.
+
+. test/callers/common.sh
+
+release_caller palette
+expect_lines "$(out/main)" red green green red

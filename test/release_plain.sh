@@ -1,0 +1,15 @@
+#!/bin/sh
+# Releases commands that have nothing of their own to prove.
+
+. test/callers/common.sh
+
+release_caller square
+expect_lines "$(out/main)" 4
+
+new_project readme tool empty
+sed -n '/^```stet$/,/^```$/p' "$package/README.md" | grep -v '^```' > src/main.stet
+stet release
+out/main > printed
+expect_lines "$(grep -v '^color [0-3] at ' printed)" \
+  "refused: the outline would touch or cross itself" "186 points"
+expect_lines "$(grep -c '^color [0-3] at ' printed)" 12
