@@ -3,5 +3,5 @@
 
 . test/callers/common.sh
 
-release_caller palette
+release_caller palette "must only panic explicitly"
 expect_lines "$(out/main)" red green green red

@@ -18,10 +18,12 @@ new_project() {
   stet add "$package" art/interlock > /dev/null
 }
 
-# release_caller NAME releases this folder's NAME.stet as a command of its own, in out/main.
+# release_caller NAME [MUST] releases this folder's NAME.stet as a command of its own, in out/main.
+# Its `must` line is only added here, since inside this project it would cover the package too.
 release_caller() {
   new_project "$1" tool empty
-  sed 's|^import interlock|import art/interlock|' "$package/test/callers/$1.stet" > src/main.stet
+  if [ $# -gt 1 ]; then printf '%s\n\n' "$2"; fi > src/main.stet
+  sed 's|^import interlock|import art/interlock|' "$package/test/callers/$1.stet" >> src/main.stet
   stet release
 }
 

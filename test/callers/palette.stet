@@ -1,7 +1,5 @@
 // Has to prove its lookup, which takes the package's claim that each color is below three.
 
-must only panic explicitly
-
 import interlock { Tile, Window }
 
 const palette: [Str; 3] = ["red", "green", "blue"]

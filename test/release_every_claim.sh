@@ -1,0 +1,7 @@
+#!/bin/sh
+# Releases a program whose own claims rest on the package's.
+
+. test/callers/common.sh
+
+release_caller every_claim "must only panic explicitly"
+expect_lines "$(out/main)" "10 points" "1 and 1 copies" "[240000, 0, -240000, 0]"
