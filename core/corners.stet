@@ -6,7 +6,12 @@ import ./outline { following }
 
 // Moves one corner and all that are linked to it. It's none if they can't agree, which is when the
 // links lead back to the corner by a turn about it.
-pub fn with_corner_at(corners: [Point], links: [Link], corner: Size, to: Point) -> List<Point>? {
+internal fn with_corner_at(
+  corners: [Point],
+  links: [Link],
+  corner: Size,
+  to: Point,
+) -> List<Point>? {
   proved require corner < corners.size == links.size
   proved require every link in links { link.partner < links.size }
   claim if result is some(moved) {
