@@ -85,6 +85,15 @@ spec fn is_fine_enough(curve: Curve, grid: Grid, count: Int) -> Bool {
     and 9 * squared_length(grid.lean, late_bend(xs), late_bend(ys)) <= most
 }
 
+proof fn dedup_keeps_start(points: [Point]) {
+  require points.size > 0
+  decreases points.size
+  claim points.deduped()[0] == points[0]
+
+  // A later point is either dropped or added at the end.
+  if points.size > 1 { dedup_keeps_start(points[..points.size - 1]) }
+}
+
 proof fn line_stays_close(from: Point, to: Point, curve: Curve, grid: Grid, step: Int, count: Int) {
   require 0 <= step < count, is_fine_enough(curve, grid, count)
   require is_sample(from, curve, step, count), is_sample(to, curve, step + 1, count)

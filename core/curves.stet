@@ -117,6 +117,9 @@ fn Curve.flattened(self, grid: Grid) -> List<Point> {
 
   prove follows(points, self, grid)
 
+  // Our own proof finds this by itself, but a caller's release doesn't.
+  proof dedup_keeps_start(points)
+
   // The curve slows down in a hairpin, and a point that's there twice would count as touching.
   points.dedup()
   points

@@ -236,6 +236,17 @@ proof fn place_is_on_its_side(line: Segment, segment: Segment, s: Int, n: Int) {
   claim if lies_under(segment, line) { height <= 0 }
   claim if lies_under(line, segment) { height >= 0 }
 
+  // If both of the segment's ends are on one side of the line, so is the place. A caller's release
+  // needs this step, though our own proof doesn't.
+  signs_agree(
+    n - s,
+    s,
+    turn(line, segment.from),
+    turn(line, segment.to),
+    1,
+    turn_along(line, segment, s, n),
+  )
+
   // The place is as far over the line as the line is under it.
   before = station_along(segment, s, n) - n * station_of(line.from)
   after = n * station_of(line.to) - station_along(segment, s, n)

@@ -1,5 +1,5 @@
 #!/bin/sh
-# Releases a program whose own claims rest on the package's.
+# Releases a program whose own claims rest on each call's. Run it from the package's top.
 
 . test/callers/common.sh
 
