@@ -23,6 +23,7 @@ pub data Coloring {
 
 pub fn Coloring.color(self, address: Address) -> Color {
   claim result == color_at(self, address.aspect, address.column, address.row)
+  claim result < @count
 
   (@first_colors[address.aspect] + address.column * @per_column + address.row * @per_row).floor_mod(
     @count

@@ -23,7 +23,7 @@ pub type Layout {
   pub readonly corners: List<Point>,
   pub readonly links: List<Link>,
   pub readonly colorings: List<Coloring>,
-}
+} where colorings.size >= 1 and colorings[0].count <= 3
   claim @links.size >= 3 and every edge in 0..@links.size { is_paired(@links, edge) }
   claim every link in @links { keeps_pattern(@cell, link.transform) }
   claim @colorings.size >= 1 and @colorings[0].count <= 3

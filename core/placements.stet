@@ -1,4 +1,7 @@
 // Finds the copies of a tile that cover a window, and colors them.
+//
+// A caller can only prove a lookup in its palette from claims that are short and quick to prove. So
+// each function that a color passes through claims its limit on a line of its own.
 
 part placement_rules
 
@@ -79,6 +82,10 @@ pub fn covering(layout: Layout, outline: [Point], view: Bounds, max_tiles: Size)
   }
 
   claim if succeeds {
+    result.all(placement => placement.color < layout.colorings[0].count)
+  }
+
+  claim if succeeds {
     every address: Address {
       if may_show(layout, outline, address, view) { lists(result, address) }
     }
@@ -114,6 +121,10 @@ fn add_aspect(
   spec before = old placements
   claim is_in_order(placements) and every done in placements { done.address.aspect <= aspect }
   claim grew_from(before, placements, layout)
+  claim if (old placements).all(done => done.color < layout.colorings[0].count) {
+    placements.all(done => done.color < layout.colorings[0].count)
+  }
+
   claim succeeds or fails :too_many_tiles(_)
   claim if succeeds {
     every address: Address {
@@ -164,25 +175,25 @@ fn add_aspect(
 
 fn placement_at(layout: Layout, address: Address) -> Placement {
   claim result.address == address and is_genuine(layout, result)
+  claim result.color < layout.colorings[0].count
 
   transform = layout.cell.transform_at(address)
   Placement { address, transform, color: layout.default_coloring().color(address) }
 }
 
 pub fn coloring_with(layout: Layout, colors: Int) -> read Coloring fails ColorError {
-  claim if succeeds {
-    result == coloring_of(layout, colors) and result.count == colors
-  }
+  claim if succeeds { result == coloring_of(layout, colors) }
+  claim if succeeds { result.count == colors }
 
   if not (2 <= colors <= max_colors) { fail :bad_color_count }
-  fewest = layout.default_coloring().count
-  if colors < fewest { fail :too_few_colors(fewest) }
-  layout.colorings[colors - fewest]
+  layout.colorings.first_where(coloring => coloring.count == colors)
+    else fail :too_few_colors(layout.default_coloring().count)
 }
 
 pub fn recolor(edit placements: [Placement], coloring: Coloring) {
   claim are_same_copies(old placements, placements)
   claim every placement in placements { is_colored_by(coloring, placement) }
+  claim placements.all(placement => placement.color < coloring.count)
 
   for edit placement in placements { placement.color = coloring.color(placement.address) }
 }

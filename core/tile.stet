@@ -158,6 +158,9 @@ pub fn Tile.placements(self, window: Window, max_tiles: Size = 1_000_000) -> Lis
     fails WindowError {
   spec layout = layout_of(@scheme)
   claim (fails :bad_window) == not is_sound(window)
+
+  // The next claim says more, but only this one is short enough to prove a caller's lookup.
+  claim if succeeds { result.all(placement => placement.color < 3) }
   claim if succeeds {
     every placement in result {
       is_genuine(layout, placement) and placement.color < @color_count()
@@ -218,10 +221,9 @@ pub fn Tile.placements_in_colors(
     fails :too_many_tiles(_)
   }
 
+  claim if succeeds { result.all(placement => placement.color < colors) }
   claim if succeeds {
-    every placement in result {
-      is_colored_by(coloring_of(layout, colors), placement) and placement.color < colors
-    }
+    every placement in result { is_colored_by(coloring_of(layout, colors), placement) }
   }
 
   claim if succeeds {
@@ -232,13 +234,12 @@ pub fn Tile.placements_in_colors(
     }
   }
 
-  if colors == @color_count() { return @placements(window, max_tiles) }
-
   // A bad window is reported before a bad number, and too many tiles after it.
-  _ = view_of(window, @grid())
-  coloring = coloring_with(layout_of(@scheme), colors)
-  var placements = @placements(window, max_tiles)
-  recolor(edit placements, coloring)
+  view = view_of(window, @grid())
+  own_layout = layout_of(@scheme)
+  coloring = coloring_with(own_layout, colors)
+  var placements = covering(own_layout, @outline(), view, max_tiles)
+  if colors != own_layout.default_coloring().count { recolor(edit placements, coloring) }
   prove every a in placements {
     every b in placements {
       if share_an_edge(layout.links, a, b) { a.color != b.color }
