@@ -1,6 +1,7 @@
 // Counts and limits come from an editor's sliders and boxes, so they may be any whole number.
 
-import interlock { Tile, Window, Zigzag }
+import interlock { Mark, Refusal, Scheme, Tile, Window, Zigzag }
+import ./helpers { arch }
 
 const least = Int.min_value()
 const most = Int.max_value()
@@ -53,4 +54,80 @@ test "a bad window or number of colors is reported before a negative limit" {
   expect tile.placements(bad_window, limit) fails :bad_window
   expect tile.placements_in_colors(bad_window, 4, limit) fails :bad_window
   expect tile.placements_in_colors(nine_squares, 7, limit) fails :bad_color_count
+}
+
+// Why lightning is refused, if it is.
+fn refusal_of(
+  tile: Tile,
+  edge: Int,
+  repeats: Int,
+  rounds: Int,
+  limit: Int,
+  mark: Mark,
+) -> Refusal? {
+  var edited = copy tile
+  edited.zigzag(edge, Zigzag.lightning(), repeats, rounds, limit, mark) catch refusal {
+    expect edited == tile
+    return refusal
+  }
+
+  expect edited.outline().size <= limit
+  none
+}
+
+fn expect_answer_to_counts(repeats: Int, rounds: Int, limit: Int) {
+  square = Tile(:square_slide)
+  expect refusal_of(square, 4, repeats, rounds, limit, :sharp) is some(:no_such_edge)
+  if repeats < 1 or rounds < 0 {
+    expect refusal_of(square, 0, repeats, rounds, limit, :sharp) is not none
+    return
+  }
+
+  // Each round makes three lines of one, on two of the four sides.
+  lines = if rounds == 0 { 1 } else { 3.checked_pow(rounds)?.checked_mul(repeats) }
+  size = lines?.checked_mul(2)?.checked_add(2)
+  if size is some(points) and points <= limit {
+    // A lifted limit allows more than memory holds, so only the small ones are drawn.
+    if points <= 100 {
+      expect refusal_of(square, 0, repeats, rounds, limit, :sharp) is none
+    }
+  } else {
+    expect refusal_of(square, 0, repeats, rounds, limit, :sharp) == :too_many_points(limit)
+  }
+}
+
+test "a zigzag has an answer for any counts and limit" (repeats: Int, rounds: Int, limit: Int) {
+  expect_answer_to_counts(repeats, rounds, limit)
+}
+
+test "so it does for every mix of small and extreme ones" {
+  numbers = [least, least + 1, -2, -1, 0, 1, 2, 3, 4, 8, 1 << 56, most - 1, most]
+  for repeats in numbers {
+    for rounds in numbers {
+      for limit in numbers { expect_answer_to_counts(repeats, rounds, limit) }
+    }
+  }
+}
+
+test "with curves, the lower of any limit and a million applies" (limit: Int) {
+  (tile, mark) = each((arch(), Mark.sharp), (Tile(:square_slide), Mark.smooth))
+  expect refusal_of(tile, 1, 1, 12, limit, mark) == :too_many_points(min(limit, 1_000_000))
+
+  var unlimited = copy tile
+  unlimited.zigzag(1, Zigzag.lightning(), mark: mark)
+  expect refusal_of(tile, 1, 1, 1, limit, mark)
+    == if unlimited.outline().size <= limit { none } else { Refusal.too_many_points(limit) }
+}
+
+test "a window has an answer for any limit" (scheme: Scheme, limit: Int) {
+  (tile, colors) = (Tile(scheme), each(3, 6))
+  (plain, colored) =
+    (tile.placements(nine_squares), tile.placements_in_colors(nine_squares, colors))
+  if plain.size <= limit {
+    expect tile.placements(nine_squares, limit) == plain
+    expect tile.placements_in_colors(nine_squares, colors, limit) == colored
+  } else {
+    expect tile.placements(nine_squares, limit) fails :too_many_tiles(limit)
+    expect tile.placements_in_colors(nine_squares, colors, limit) fails :too_many_tiles(limit)
+  }
 }

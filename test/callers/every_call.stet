@@ -12,6 +12,9 @@ fn main() {
   show_links(tile)
   show_colors(tile)
   Console.print("{Scheme.all.count(scheme => scheme.symmetry.aspects(6, 6).size == 1)} only slide")
+  for arg in Env.args() {
+    show_refusals(arg.to_int() else panic("it has to be a whole number"))
+  }
 }
 
 fn edited_square() -> Tile {
@@ -51,4 +54,16 @@ fn show_colors(tile: Tile) {
   Console.print("{tile.placements(window).map(placement => three[placement.color])}")
   Console.print("{tile.placements_in_colors(window, 2).map(placement => two[placement.color])}")
   Console.print("{tile.placements_in_colors(window, 4).map(placement => four[placement.color])}")
+}
+
+// If a count or a limit had a narrower type than Int, this couldn't be proved not to panic.
+fn show_refusals(number: Int) {
+  var tile = Tile(:square_slide), refused = ""
+  (rule, window) = (Zigzag.lightning(), Window { x: 0.0, y: 0.0, width: 1.0, height: 1.0 })
+  tile.zigzag(0, rule, repeats: number) catch _ { refused.add(" repeats") }
+  tile.zigzag(0, rule, rounds: number) catch _ { refused.add(" rounds") }
+  tile.zigzag(0, rule, max_points: number) catch _ { refused.add(" points") }
+  _ = tile.placements(window, number) catch _ { refused.add(" tiles") }
+  _ = tile.placements_in_colors(window, number, number) catch _ { refused.add(" colors") }
+  Console.print("{number}:{refused}")
 }
