@@ -16,6 +16,7 @@
 10. With n colors, every color is below n. They repeat after n of the pattern's repeats along either axis, and in any block of n by n repeats, each is on equally many copies.
 11. A copy's color depends only on the scheme, the number of colors and its address. So it's the same in every window, and through every edit.
 12. The number of colors changes nothing but the colors.
+13. A count or a limit that makes no sense gets a refusal, and never stops the caller or changes its tile.
 
 ## Other rules
 - Schemes with mirror lines are left out, since an edge on a mirror can't be reshaped.

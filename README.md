@@ -55,13 +55,15 @@ demo/main.stet draws SVG pictures of a flock of birds in three colors, and of ev
 
 An edit that can't be made fails with a `Refusal`. `:touches_itself` holds two segments that would touch, for an editor to highlight.
 
+**Counts.** A zigzag's `repeats` has to be 1 or more, and its `rounds` 0 or more. Any other whole number fails with `:bad_zigzag_count`, even if the zigzag would have changed nothing. A missing edge is reported before that, and too many points after it.
+
 **Curves.** A piece with two sharp ends is straight, and any other is a cubic Bézier curve in the plane. At a smooth end, its handle is parallel to the line through that bend's two neighbors, and a third as long as the distance between the piece's ends. At a sharp end, it's halfway to the other end's handle. `outline()` follows a curve by straight lines between lattice points, to within 10 steps. Refusals, placements and `segment_near` all go by that outline.
 
 **Colors.** You can have from 2 to 6, and any other number fails with the `ColorError` `:bad_color_count`. `color_count()` is the fewest that keep a scheme's neighbors different. It's 3 on the 14 schemes where an odd number of tiles meet at a corner, and there 2 fails with `:too_few_colors`. A bad window is reported before either, and too many tiles after. With n colors, each is on equally many copies in any block of n by n of the pattern's repeats, which a placement's `address` counts in columns and rows.
 
 **Coordinates.** A `Point` is on the tile's lattice, in whole numbers, so copies are exact. Some schemes have a triangular lattice, whose axes are 60 degrees apart. Windows and `Position`s are in the ordinary plane, and `tile.grid()` converts with `position`, `snap` and `matrix`.
 
-**Limits.** A tile's coordinates stay within 1,000,000,000 either way, which is some 8,000 tiles, and a window within 2^52. `zigzag` has a `max_points` and both calls for placements a `max_tiles`, each a million unless you pass another. A tile with any smooth bend has a million outline points at most, whatever `max_points` is. An edit of a million-point outline takes about 0.2 s, with or without curves, and a million placements 0.02 s, or 0.03 s in more than the fewest colors. Long segments packed side by side, as in a spiral or a slanting comb, are slower to check: about 0.2 s for 40,000 points, and 10 s for a million. A tile that's stretched along a diagonal has a large bounding box, so its placements include many copies that are out of sight. One that's 100 tiles long gets 10,000 for the smallest window, and at 1,000 long it needs a larger `max_tiles`.
+**Limits.** A tile's coordinates stay within 1,000,000,000 either way, which is some 8,000 tiles, and a window within 2^52. `zigzag` has a `max_points` and both calls for placements a `max_tiles`, each a million unless you pass another. Either may be any whole number. One that's 0 or negative refuses everything, and the refusal has the number that you passed. `Int.max_value()` lifts the limit, and it's then up to you not to ask for more than memory holds. A tile with any smooth bend has a million outline points at most, whatever `max_points` is. An edit of a million-point outline takes about 0.2 s, with or without curves, and a million placements 0.02 s, or 0.03 s in more than the fewest colors. Long segments packed side by side, as in a spiral or a slanting comb, are slower to check: about 0.2 s for 40,000 points, and 10 s for a million. A tile that's stretched along a diagonal has a large bounding box, so its placements include many copies that are out of sight. One that's 100 tiles long gets 10,000 for the smallest window, and at 1,000 long it needs a larger `max_tiles`.
 
 ## Schemes
 `Scheme.all` has Heesch's 28 types, and `scheme.symbol` is his name for one. Each name below begins with a shape, as in `:hexagon_third_turn`.

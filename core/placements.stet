@@ -75,7 +75,7 @@ pub fn view_of(window: Window, grid: Grid) -> Bounds fails WindowError {
 fn whole(number: F64) -> Int { number.to_int() else panic("the window's range was checked") }
 
 // Every copy of the outline whose own upright box meets the view.
-pub fn covering(layout: Layout, outline: [Point], view: Bounds, max_tiles: Size) -> List<Placement>
+pub fn covering(layout: Layout, outline: [Point], view: Bounds, max_tiles: Int) -> List<Placement>
     fails WindowError {
   claim if succeeds {
     every placement in result { is_genuine(layout, placement) }
@@ -91,7 +91,10 @@ pub fn covering(layout: Layout, outline: [Point], view: Bounds, max_tiles: Size)
     }
   }
 
-  claim if succeeds { is_in_order(result) } else { fails :too_many_tiles(_) }
+  claim if succeeds { is_in_order(result) } else { fails :too_many_tiles(max_tiles) }
+  claim if succeeds { result.size <= max_tiles }
+
+  if max_tiles < 0 { fail :too_many_tiles(max_tiles) }
 
   // Even a line meets a new tile in every second row. This saves a long walk through the rows of a
   // thin window, which may have no tiles of some aspect to count.
@@ -115,7 +118,7 @@ fn add_aspect(
   aspect: Size,
   reach: Bounds,
   view: Bounds,
-  max_tiles: Size,
+  max_tiles: Int,
 ) fails WindowError {
   proved require is_in_order(placements), every done in placements { done.address.aspect < aspect }
   spec before = old placements
@@ -125,7 +128,8 @@ fn add_aspect(
     placements.all(done => done.color < layout.colorings[0].count)
   }
 
-  claim succeeds or fails :too_many_tiles(_)
+  claim succeeds or fails :too_many_tiles(max_tiles)
+  claim if before.size <= max_tiles { placements.size <= max_tiles }
   claim if succeeds {
     every address: Address {
       if address.aspect == aspect and overlaps(layout, reach, address, view) {

@@ -21,7 +21,7 @@ import ./placements {
   lists, may_show, recolor, share_an_edge, view_of,
 }
 import ./scheme { Scheme }
-import ./zigzag { Repeats, Zigzag, is_spread, stride_of, zigzag_spreads, zigzagged }
+import ./zigzag { Zigzag, is_spread, stride_of, zigzag_spreads, zigzagged }
 
 // The edges run counterclockwise. Each lists its points from one corner to the next, with both
 // corners. The points between those are its bends. `marks` has a mark for each point of `edges`.
@@ -62,6 +62,7 @@ pub type Refusal =
   | no_such_point
   | too_many_points(Int)
   | does_not_fit
+  | bad_zigzag_count
 
 Refusal is Shown {
   fn text(self) -> Text {
@@ -75,6 +76,7 @@ Refusal is Shown {
       :does_not_fit => "the edges don't join up and match their partners as the scheme says"
       :no_such_edge => "the tile has no such edge"
       :no_such_point => "the edge has no such point"
+      :bad_zigzag_count => "a zigzag needs 1 or more repeats, and 0 or more rounds"
     }
   }
 }
@@ -153,11 +155,13 @@ pub fn Tile.outline(self) -> List<Point> {
 }
 
 // The copies that cover a window: each one whose bounding box meets it, so some may be out of
-// sight. It fails if there are more than `max_tiles`.
-pub fn Tile.placements(self, window: Window, max_tiles: Size = 1_000_000) -> List<Placement>
+// sight. It fails if there are more than `max_tiles`, which may be any whole number.
+pub fn Tile.placements(self, window: Window, max_tiles: Int = 1_000_000) -> List<Placement>
     fails WindowError {
   spec layout = layout_of(@scheme)
   claim (fails :bad_window) == not is_sound(window)
+  claim if fails :too_many_tiles(limit) { limit == max_tiles }
+  claim if succeeds { result.size <= max_tiles }
 
   // The next claim says more, but only this one is short enough to prove a caller's lookup.
   claim if succeeds { result.all(placement => placement.color < 3) }
@@ -206,7 +210,7 @@ pub fn Tile.placements_in_colors(
   self,
   window: Window,
   colors: Int,
-  max_tiles: Size = 1_000_000,
+  max_tiles: Int = 1_000_000,
 ) -> List<Placement> fails WindowError | ColorError {
   spec layout = layout_of(@scheme)
   claim if not is_sound(window) {
@@ -218,7 +222,7 @@ pub fn Tile.placements_in_colors(
   } else if @placements(window, max_tiles) returns plain {
     succeeds and are_same_copies(plain, result) and (colors != @color_count() or result == plain)
   } else {
-    fails :too_many_tiles(_)
+    fails :too_many_tiles(max_tiles)
   }
 
   claim if succeeds { result.all(placement => placement.color < colors) }
@@ -293,11 +297,12 @@ fn Tile.with_edge(
   edge: Int,
   take path: List<Point>,
   take path_marks: List<Mark>,
-  max_points: Size = max_curved_points,
+  max_points: Int = max_curved_points,
 ) -> Tile fails Refusal {
   proved require 0 <= edge < @edges.size, has_same_ends(@edges[edge], path)
   proved require path_marks.size == path.size
   proved require path_marks[0] is :sharp, path_marks[path.size - 1] is :sharp
+  claim never fails :bad_zigzag_count
   claim if succeeds { has_new_edge(self, result, edge, old path, old path_marks) }
   claim if succeeds and result.curves is some(curves) { joined(curves).size <= max_points }
   claim if fails and max_points >= max_curved_points {
@@ -457,29 +462,44 @@ pub fn Tile.mark_bends(edit self, edge: Int, marks: [Mark]) fails Refusal {
 // Replaces the straight line between each two placed points of an edge with `repeats` copies of a
 // rule, end to end. Each further round applies the rule to every line that the last one made. The
 // new bends get `mark`, and smooth ones draw waves. The size grows quickly with the rounds, so it's
-// refused if the outline would have more than `max_points`.
+// refused if the outline would have more than `max_points`, which may be any whole number. It's
+// also refused with fewer than 1 repeat or 0 rounds.
 pub fn Tile.zigzag(
   edit self,
   edge: Int,
   rule: Zigzag,
-  repeats: Repeats = 1,
-  rounds: Size = 1,
-  max_points: Size = 1_000_000,
+  repeats: Int = 1,
+  rounds: Int = 1,
+  max_points: Int = 1_000_000,
   mark: Mark = :sharp,
 ) fails Refusal {
   claim if fails { identical(self, old self) }
+  claim if not (0 <= edge < old @edges.size) {
+    fails :no_such_edge
+  } else if repeats < 1 or rounds < 0 {
+    fails :bad_zigzag_count
+  } else if max_points <= 0 {
+    fails :too_many_points(max_points)
+  } else {
+    never fails :bad_zigzag_count
+  }
+
   claim if succeeds { changes_only_pair(old self, self, edge) }
   claim if succeeds {
     @edges[edge] == zigzagged((old @edges)[edge], @grid(), rule, repeats, rounds)
   }
 
   // The old points keep their marks, and all the others have the new one.
-  spec stride = stride_of(rule, repeats, rounds)
-  claim if succeeds { is_spread((old @edges)[edge], @edges[edge], stride) }
-  claim if succeeds { is_padded((old @marks)[edge], @marks[edge], stride, mark) }
+  claim if succeeds {
+    stride = stride_of(rule, repeats, rounds)
+    is_spread((old @edges)[edge], @edges[edge], stride)
+      and is_padded((old @marks)[edge], @marks[edge], stride, mark)
+  }
+
   claim if succeeds and @curves is some(curves) { joined(curves).size <= max_points }
 
   path = @path(edge)
+  if repeats < 1 or rounds < 0 { fail :bad_zigzag_count }
   will_curve = @curves is not none or (mark is :smooth and not rule.does_nothing(rounds))
   limit = if will_curve { min(max_points, max_curved_points) } else { max_points }
   growth = rule.growth(repeats, rounds) else fail :too_many_points(limit)
@@ -488,7 +508,7 @@ pub fn Tile.zigzag(
   // many of those. The curves' points are counted once they're traced.
   growing = 2 * (path.size - 1)
   others = point_count(@edges) - growing
-  if growth > (limit - others) / growing { fail :too_many_points(limit) }
+  if limit <= 0 or growth > (limit - others) / growing { fail :too_many_points(limit) }
 
   points = rule.applied(path, @grid(), repeats, rounds) else fail :out_of_range
   proof zigzag_spreads(path, @grid(), rule, repeats, rounds)
@@ -555,7 +575,7 @@ fn checked_tile(
   scheme: Scheme,
   take edges: List<List<Point>>,
   take marks: List<List<Mark>>,
-  max_points: Size = max_curved_points,
+  max_points: Int = max_curved_points,
 ) -> Tile fails Refusal {
   proved require is_closed(edges), partners_match(edges, layout_of(scheme).links)
   proved require marks_fit(edges, marks, layout_of(scheme).links)

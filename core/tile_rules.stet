@@ -287,7 +287,7 @@ proof fn joined_has(edges: [List<Point>], edge: Int, index: Int) {
 pub proof fn no_drawn_copy_is_missing(
   tile: Tile,
   window: Window,
-  max_tiles: Size,
+  max_tiles: Int,
   placement: Placement,
   extremes: Extremes,
 ) {
@@ -388,10 +388,10 @@ pub proof fn colors_are_used_equally(tile: Tile, colors: Int, column: Int, row: 
 pub proof fn no_copy_changes_color(
   tile: Tile,
   window: Window,
-  max_tiles: Size,
+  max_tiles: Int,
   edited: Tile,
   new_window: Window,
-  new_max_tiles: Size,
+  new_max_tiles: Int,
   colors: Int,
 ) {
   require edited.scheme == tile.scheme

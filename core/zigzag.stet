@@ -37,12 +37,13 @@ fn from_pairs(pairs: [(F64, F64)]) -> Zigzag {
 }
 
 pub type Repeats = Int where it >= 1
+pub type Rounds = Int where it >= 0
 
 // With nothing to draw, a segment isn't even cut into its repeats.
-internal fn Zigzag.does_nothing(self, rounds: Size) -> Bool { rounds == 0 or @bends.is_empty() }
+internal fn Zigzag.does_nothing(self, rounds: Rounds) -> Bool { rounds == 0 or @bends.is_empty() }
 
 // How many segments each one becomes, or none if that's more than an Int holds.
-internal fn Zigzag.growth(self, repeats: Repeats, rounds: Size) -> Int? {
+internal fn Zigzag.growth(self, repeats: Repeats, rounds: Rounds) -> Int? {
   claim if result is some(growth) { growth == stride_of(self, repeats, rounds) }
 
   if @does_nothing(rounds) { return 1 }
@@ -56,7 +57,7 @@ internal fn Zigzag.applied(
   path: [Point],
   grid: Grid,
   repeats: Repeats,
-  rounds: Size,
+  rounds: Rounds,
 ) -> List<Point>? {
   proved require path.size >= 2
   claim if result is some(drawn) { drawn == zigzagged(path, grid, self, repeats, rounds) }

@@ -16,7 +16,7 @@ pub spec fn zigzagged(
 }
 
 // How many segments each one becomes, and so how far apart the old points end up.
-pub spec fn stride_of(rule: Zigzag, repeats: Repeats, rounds: Size) -> Int {
+pub spec fn stride_of(rule: Zigzag, repeats: Repeats, rounds: Rounds) -> Int {
   claim result >= 1
 
   if rounds == 0 or rule.bends.size == 0 {
@@ -38,7 +38,7 @@ pub proof fn zigzag_spreads(
   grid: Grid,
   rule: Zigzag,
   repeats: Repeats,
-  rounds: Size,
+  rounds: Rounds,
 ) {
   require path.size >= 1
   claim is_spread(

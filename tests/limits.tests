@@ -10,7 +10,7 @@ const nine_squares = Window { x: 10_000.0, y: 10_000.0, width: 340_000.0, height
 test "a zigzag with no repeats, or fewer than no rounds, is refused" {
   var tile = Tile(:square_slide)
   (repeats, rounds) = each((0, 1), (-2, 1), (1, -1), (0, 0))
-  expect tile.zigzag(0, Zigzag.lightning(), repeats, rounds) fails
+  expect tile.zigzag(0, Zigzag.lightning(), repeats, rounds) fails :bad_zigzag_count
   expect tile.outline().size == 4
   tile.zigzag(0, Zigzag.lightning(), repeats: 1, rounds: 0)
   expect tile == Tile(:square_slide)
@@ -20,7 +20,7 @@ test "a missing edge is reported before a bad count, and too many points after i
   var tile = Tile(:square_slide)
   repeats = each(0, least)
   expect tile.zigzag(9, Zigzag.lightning(), repeats) fails :no_such_edge
-  expect tile.zigzag(0, Zigzag.lightning(), repeats, max_points: 3) fails
+  expect tile.zigzag(0, Zigzag.lightning(), repeats, max_points: 3) fails :bad_zigzag_count
 }
 
 test "any whole number is a limit on points" {
@@ -79,7 +79,7 @@ fn expect_answer_to_counts(repeats: Int, rounds: Int, limit: Int) {
   square = Tile(:square_slide)
   expect refusal_of(square, 4, repeats, rounds, limit, :sharp) is some(:no_such_edge)
   if repeats < 1 or rounds < 0 {
-    expect refusal_of(square, 0, repeats, rounds, limit, :sharp) is not none
+    expect refusal_of(square, 0, repeats, rounds, limit, :sharp) is some(:bad_zigzag_count)
     return
   }
 
