@@ -1,7 +1,7 @@
 // What a user is told about a refusal.
 
-import interlock { Mark, Point, Refusal, Tile }
-import ./helpers { at }
+import interlock { Mark, Point, Refusal, Scheme, Tile }
+import ./helpers { at, curvy }
 
 fn misfit_message(attempt: fn() fails Refusal) -> Text {
   attempt() catch refusal {
@@ -22,4 +22,42 @@ test "someone who gives the wrong number of marks is told about marks" {
 
 fn load_message(tile: Tile, edges: List<List<Point>>, marks: [List<Mark>]) -> Text {
   misfit_message(() => { _ = Tile.from_edges(tile.scheme, edges, marks) })
+}
+
+test "whatever is wrong with the marks, in an edit or a saved tile, the message speaks of marks" {
+  var tile = curvy(each(Scheme.all), 1)
+  for edge, own in copy tile.marks {
+    bends = copy tile.edges[edge][1..own.size - 1]
+    for count in 0..own.size {
+      if count == bends.size { continue }
+      expect misfit_message(() => tile.mark_bends(edge, own[..count])).contains("marks")
+      expect misfit_message(() => tile.set_bends(edge, bends, own[..count])).contains("marks")
+    }
+
+    // A changed mark makes a corner smooth, or a bend differ from its copy.
+    for index, mark in own {
+      other = if mark is :sharp { Mark.smooth } else { Mark.sharp }
+      replacements: List<List<Mark>> = [[], [other], [mark, mark]]
+      for replacement in replacements {
+        var marks = copy tile.marks
+        marks[edge] = own[..index] + replacement + own[index + 1..]
+        expect load_message(tile, tile.edges, marks).contains("marks")
+      }
+    }
+  }
+}
+
+test "whichever point of a saved tile is lost or moved, the message speaks of edges" {
+  tile = curvy(each(Scheme.all), 1)
+  for edge, path in tile.edges {
+    for index, point in path {
+      replacements: List<List<Point>> = [[], [Point { ..point, x: point.x + 1 }]]
+      for replacement in replacements {
+        var edges = copy tile.edges
+        edges[edge] = path[..index] + replacement + path[index + 1..]
+        message = load_message(tile, edges, tile.marks)
+        expect ["edges", "join up", "partners"].all(words => message.contains(words))
+      }
+    }
+  }
 }
