@@ -73,7 +73,9 @@ Refusal is Shown {
       :out_of_range => "a coordinate would be beyond {max_coordinate.with_commas()} either way"
       :too_many_points(limit) =>
         "the outline would have more points than the limit of {limit.with_commas()}"
-      :does_not_fit => "the edges don't join up and match their partners as the scheme says"
+      :does_not_fit =>
+        "the marks or the edges don't fit: each bend needs one mark, and saved edges have to "
+          + "join up at corners marked sharp, and match their partners' points and marks"
       :no_such_edge => "the tile has no such edge"
       :no_such_point => "the edge has no such point"
       :bad_zigzag_count => "a zigzag needs 1 or more repeats, and 0 or more rounds"
