@@ -1,6 +1,6 @@
 // What a user is told about a refusal.
 
-import interlock { Mark, Point, Refusal, Scheme, Tile, Window }
+import interlock { ColorError, Mark, Point, Refusal, Scheme, Tile, Window, WindowError }
 import ./helpers { at, curvy }
 
 fn misfit_message(attempt: fn() fails Refusal) -> Text {
@@ -67,4 +67,20 @@ test "someone who gave no limit on tiles is told the limit, and not its name" {
   var message = ""
   _ = Tile(:square_slide).placements(window) catch refusal { message = "{refusal}" }
   expect message.contains("1,000,000") and not message.contains("max_tiles")
+}
+
+// An artist may see these, and doesn't know the names in the code.
+test "every message is in plain words" (
+  edit_fault: Refusal,
+  window: WindowError,
+  colors: ColorError,
+) {
+  for message in ["{edit_fault}", "{window}", "{colors}"] { expect not message.contains("_") }
+}
+
+test "a message about a limit ends with that limit" (drawn: Int) {
+  limit = each(drawn, Int.min_value(), Int.max_value())
+  for message in ["{Refusal.too_many_points(limit)}", "{WindowError.too_many_tiles(limit)}"] {
+    expect message.replace(",", "").ends_with("the limit of {limit}")
+  }
 }
