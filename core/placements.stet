@@ -25,7 +25,7 @@ WindowError is Shown {
     match self {
       :bad_window => "a window's size can't be negative, and it has to be within 2^52 of the origin"
       :too_many_tiles(limit) =>
-        "the window needs more than {limit.with_commas()} tiles, which is max_tiles"
+        "the window needs more tiles than the limit of {limit.with_commas()}"
     }
   }
 }
