@@ -1,7 +1,7 @@
 # Notes
 
 ## Open questions about the spec
-- **Is it right to refuse 2 colors on a scheme that needs 3?** The number may be from 2 to 6, but on 14 of the 28 schemes, such as the sliding hexagon, an odd number of tiles meet at a corner. Two colors would then break rule 6, so we keep that rule, and refuse with `:too_few_colors`. That's reported where a bad number would be: after a bad window, and before too many tiles.
+None.
 
 ## Rules that must always hold
 1. Partner edges are exact copies of each other, in lattice coordinates: their placed points, their marks and every point of their curves.

@@ -59,7 +59,7 @@ An edit that can't be made fails with a `Refusal`. `:touches_itself` holds two s
 
 **Curves.** A piece with two sharp ends is straight, and any other is a cubic Bézier curve in the plane. At a smooth end, its handle is parallel to the line through that bend's two neighbors, and a third as long as the distance between the piece's ends. At a sharp end, it's halfway to the other end's handle. `outline()` follows a curve by straight lines between lattice points, to within 10 steps. Refusals, placements and `segment_near` all go by that outline.
 
-**Colors.** You can have from 2 to 6, and any other number fails with the `ColorError` `:bad_color_count`. `color_count()` is the fewest that keep a scheme's neighbors different. It's 3 on the 14 schemes where an odd number of tiles meet at a corner, and there 2 fails with `:too_few_colors`. A bad window is reported before either, and too many tiles after. With n colors, each is on equally many copies in any block of n by n of the pattern's repeats, which a placement's `address` counts in columns and rows.
+**Colors.** You can have from 2 to 6, and any other number fails with the `ColorError` `:bad_color_count`. `color_count()` is the fewest that keep a scheme's neighbors different. It's 3 on the 15 schemes where an odd number of tiles meet at a corner: the seven hexagons, the five pentagons, the diamond and the triangle with thirds of a turn, and the kite with sixths. There 2 fails with `:too_few_colors`. A bad window is reported before either, and too many tiles after. With n colors, each is on equally many copies in any block of n by n of the pattern's repeats, which a placement's `address` counts in columns and rows. But a small picture, or a narrow border however long, may miss some of the palette.
 
 **Coordinates.** A `Point` is on the tile's lattice, in whole numbers, so copies are exact. Some schemes have a triangular lattice, whose axes are 60 degrees apart. Windows and `Position`s are in the ordinary plane, and `tile.grid()` converts with `position`, `snap` and `matrix`.
 

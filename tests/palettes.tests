@@ -82,6 +82,28 @@ test "two colors are refused where neighbors would have to share one" {
   expect tile.placements_in_colors(Window { ..nine_squares, width: -1.0 }, 2) fails :bad_window
 }
 
+test "just the hexagons, the pentagons and three other schemes refuse two colors" {
+  others: List<Scheme> = [:diamond_third_turn, :triangle_third_turn, :kite_sixth_turn]
+  needing_three = Scheme.all.filter(scheme => {
+    scheme.name.starts_with("hexagon") or scheme.name.starts_with("pentagon") or others.has(scheme)
+  })
+
+  expect needing_three.size == 15
+  for scheme in Scheme.all {
+    if needing_three.has(scheme) {
+      expect Tile(scheme).placements_in_colors(nine_squares, 2) fails :too_few_colors(3)
+    } else {
+      expect Tile(scheme).placements_in_colors(nine_squares, 2) succeeds
+    }
+  }
+}
+
+test "a narrow border may miss some of the palette" {
+  border = Window { x: 10_000.0, y: 10_000.0, width: 12_000_000.0, height: 120_000.0 }
+  placements = Tile(:square_slide_half_turn).placements_in_colors(border, 6)
+  expect tally(placements, 6) == [51, 101, 50, 0, 0, 0]
+}
+
 expect "{ColorError.bad_color_count}" == "the number of colors has to be from 2 to 6"
 expect "{ColorError.too_few_colors(3)}" == "the scheme needs 3 colors to keep neighbors different"
 
