@@ -382,8 +382,12 @@ pub fn Tile.move_point(edit self, id: PointId, to: Point) fails Refusal {
 
   path = @path_with(id)
   if @corner_at(id) is some(corner) { return @move_corner(corner, to) }
+  spec unmoved = self
   marks = copy @marks[id.edge][1..path.size - 1]
   @set_bends(id.edge, path[1..id.index] + [to] + path[id.index + 1..path.size - 1], marks)
+
+  // Without this step the proof only just passes, and a caller's release might miss it.
+  proof same_marks_everywhere(unmoved, self, id.edge)
 }
 
 fn Tile.move_corner(edit self, corner: Size, to: Point) fails Refusal {

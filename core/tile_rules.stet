@@ -191,6 +191,15 @@ proof fn same_path_same_edges(before: Tile, after: Tile, edge: Int) {
   copies_agree(before.edges[edge], link, before.edges[link.partner], after.edges[link.partner])
 }
 
+proof fn same_marks_everywhere(before: Tile, after: Tile, edge: Int) {
+  require changes_only_pair(before, after, edge), after.marks[edge] == before.marks[edge]
+  claim after.marks == before.marks
+
+  // The edge's marks settle its partner's.
+  link = layout_of(before.scheme).links[edge]
+  marks_agree(before.marks[edge], link, before.marks[link.partner], after.marks[link.partner])
+}
+
 proof fn marks_agree(marks: [Mark], link: Link, a: [Mark], b: [Mark]) {
   require marks_follow(marks, link, a), marks_follow(marks, link, b)
   claim a == b
