@@ -65,6 +65,8 @@ An edit that can't be made fails with a `Refusal`. `:touches_itself` holds two s
 
 **Limits.** A tile's coordinates stay within 1,000,000,000 either way, which is some 8,000 tiles, and a window within 2^52. `zigzag` has a `max_points` and both calls for placements a `max_tiles`, each a million unless you pass another. Either may be any whole number. One that's 0 or negative refuses everything, and the refusal has the number that you passed. `Int.max_value()` lifts the limit, and it's then up to you not to ask for more than memory holds. A tile with any smooth bend has a million outline points at most, whatever `max_points` is. An edit of a million-point outline takes about 0.2 s, with or without curves, and a million placements 0.02 s, or 0.03 s in more than the fewest colors. Long segments packed side by side, as in a spiral or a slanting comb, are slower to check: about 0.2 s for 40,000 points, and 10 s for a million. A tile that's stretched along a diagonal has a large bounding box, so its placements include many copies that are out of sight. One that's 100 tiles long gets 10,000 for the smallest window, and at 1,000 long it needs a larger `max_tiles`.
 
+**Releasing your program.** `stet release` needs no further step. If a claim of yours relies on the package's, your first release proves those again, which takes up to a minute. Under `must only panic explicitly`, it's proved that the colors from `placements` fit a palette of three, and those from `placements_in_colors` a palette of n. A `Placement` on its own may have any color up to 5, so a function that takes one has to say if it needs fewer. Other lookups, such as `tile.edges[0]`, need your own `else panic`. The package doesn't meet `must not panic`.
+
 ## Schemes
 `Scheme.all` has Heesch's 28 types, and `scheme.symbol` is his name for one. Each name below begins with a shape, as in `:hexagon_third_turn`.
 
@@ -102,11 +104,13 @@ Some of these rules rest on checks of each scheme, which are made when the packa
 - An accepted `add_point`, `remove_point`, `set_bends`, `mark_bend`, `mark_bends` or drag of a bend gives the edge just the points and marks that were asked for. No other edge changes but its partner.
 - An accepted drag of a corner puts it where it was asked to go. Only the corners that are linked to it may follow, and every bend and mark stays.
 - An accepted `zigzag` draws the rule's bends in order, for each repeat and round, and changes no other edge but its partner. Snapping to the lattice moves each bend by about half a step at most, across and up. Old points keep their marks, and new ones get the mark that was asked for. If the tile then has curves, its outline is within `max_points`.
+- `zigzag` refuses a missing edge first, then fewer than 1 repeat or 0 rounds, and then a `max_points` that's 0 or negative, with that number. It calls no other count bad.
 - A sound edit isn't refused. That's proved just for `set_bends`, when the tile would have no smooth bend. Given an edge that exists, and a mark for each bend or none at all, it's refused only if the outline would be out of range or touch itself. For other edits, and for curves, it's only tested.
 
 **Copies**
 - Anywhere in the plane, each edge of a copy has another copy against it, point for point, from the other side.
 - When `placements` succeeds, it lists no address twice, and leaves out no copy whose bounding box meets the window. For coordinates beyond 2^48, that rounding loses no copy is only tested.
+- No more than `max_tiles` copies are listed, and a refusal for too many has that number.
 - A window is refused as `:bad_window` just when its size is negative, or a side isn't a number within 2^52.
 
 **Colors.** Here n is the number that you ask for, or `color_count()` if you give none.
@@ -124,4 +128,7 @@ Some of these rules rest on checks of each scheme, which are made when the packa
 - Each scheme starts as the shape that it's named for, and its links are rigid moves that match its Heesch symbol. Its `color_count()` is as few as will do, so 2 colors are only refused where they can't work. With that many, it has the colors that it had before there was a choice.
 - Sound edits aren't refused, and only the corners that the pattern turns about are pinned. Adding, dragging and removing are compared with a model, on tiles with no curves. With curves, there are only single examples, such as a tile at the limit of a million points.
 - `max_points` and `max_tiles` are exact, so nothing that's within them is refused for its size. Each placement's bounding box comes within a step or two of its window.
+- No count or limit causes a panic, short of asking for more than memory holds. That's tried on generated numbers and on the extremes.
+- Programs that add the package can be released. The scripts in test/ release commands and a web page with no earlier proofs, and one of those uses every call. slow/release_every_claim.sh relies on the calls' claims too, so run it from this folder after you change a proof.
+- The wording of refusals.
 - The ready-made zigzags' shapes, picking, `position`, `matrix` and `inverse`. Zigzags and the picking of straight pieces are compared with separate formulas, on all 28 schemes, and each curved piece is picked at its ends and middle.
