@@ -115,6 +115,7 @@ fn Curve.flattened(self, grid: Grid) -> List<Point> {
     line_stays_close(points[step], points[step + 1], self, grid, step, count)
   }
 
+  // These are the samples that the claim speaks of.
   prove follows(points, self, grid)
 
   // Our own proof finds this by itself, but a caller's release doesn't.

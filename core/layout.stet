@@ -16,7 +16,8 @@ const scale = 10_000
 pub data Link { partner: Size, transform: Transform }
 
 // Edge i runs from corner i to the next corner, and links[i] is its link. `colorings` has one for
-// each number of colors, from the fewest that will do.
+// each number of colors, from the fewest that will do. The `where` repeats a claim, since only a
+// `where` can help to prove a caller's lookup of a color.
 pub type Layout {
   pub readonly grid: Grid,
   pub readonly cell: Cell,

@@ -161,6 +161,7 @@ fn add_aspect(
     )
     if end - first > max_tiles - placements.size { fail :too_many_tiles(max_tiles) }
     for column in first..end {
+      // Each address comes after all that are listed, so none is listed twice.
       invariant every done in placements {
         comes_before(done.address, Address { aspect, column, row })
       }

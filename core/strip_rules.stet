@@ -106,6 +106,7 @@ proof fn cut_parts_no_clash(
       }
     }
   } by {
+    // The place is in one half or the other.
     prove clash_within(segments, early, late, left) or clash_within(segments, early, late, right)
 
     // Whichever half has the place, both segments enter it.
