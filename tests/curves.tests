@@ -87,3 +87,11 @@ test "a tile with a smooth bend may have a million points, and no more" {
   tile.set_bends(0, teeth[1..])
   expect tile.outline().size == 1_000_000
 }
+
+test "a curve's range is reported before touching" {
+  var tile = Tile(:square_slide)
+  crossed = [at(90, -1_000_000), at(30, -1_000_000)]
+  expect tile.set_bends(0, crossed, [:sharp, :sharp]) fails :touches_itself(_)
+  expect tile.set_bends(0, crossed, [:smooth, :smooth]) fails :out_of_range
+  expect tile == Tile(:square_slide)
+}

@@ -80,6 +80,24 @@ test "a point and its copy both have to be in range" {
   tile.add_point(id(0, 1), Point { x: 1, y: 999_880_000 })
 }
 
+test "a redraw is refused for its edge first, then for its marks, and then for its range" {
+  var tile = Tile(:square_slide)
+  far = at(60, -2_000_000)
+  expect tile.set_bends(9, [far], [:smooth, :smooth]) fails :no_such_edge
+  expect tile.set_bends(0, [far], [:smooth, :smooth]) fails :does_not_fit
+  expect tile.set_bends(0, [far], [:smooth]) fails :out_of_range
+  expect tile == Tile(:square_slide)
+}
+
+test "an added point is refused for its index before its range" {
+  var tile = Tile(:square_slide)
+  far = at(60, -2_000_000)
+  expect tile.add_point(id(0, 0), far) fails :is_corner
+  expect tile.add_point(id(0, 2), far) fails :no_such_point
+  expect tile.add_point(id(0, 1), far) fails :out_of_range
+  expect tile == Tile(:square_slide)
+}
+
 test "through any edits, partners match, the area stays, and a refusal changes nothing" {
   var tile = Tile(each(Scheme.all)), rng = random.new(each(1, 2, 3)), refused = 0
   area = twice_area(tile.outline())

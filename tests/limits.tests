@@ -1,7 +1,7 @@
 // Counts and limits come from an editor's sliders and boxes, so they may be any whole number.
 
 import interlock { Mark, Refusal, Scheme, Tile, Window, Zigzag }
-import ./helpers { arch }
+import ./helpers { arch, at, id }
 
 const least = Int.min_value()
 const most = Int.max_value()
@@ -130,4 +130,23 @@ test "a window has an answer for any limit" (scheme: Scheme, limit: Int) {
     expect tile.placements(nine_squares, limit) fails :too_many_tiles(limit)
     expect tile.placements_in_colors(nine_squares, colors, limit) fails :too_many_tiles(limit)
   }
+}
+
+test "a rule with no bends still has its counts and its limit checked" {
+  var tile = Tile(:square_slide)
+  rule = Zigzag { bends: [] }
+  expect tile.zigzag(0, rule, repeats: 0) fails :bad_zigzag_count
+  expect tile.zigzag(0, rule, repeats: 5, max_points: 3) fails :too_many_points(3)
+  expect tile == Tile(:square_slide)
+  tile.zigzag(0, rule, repeats: 5, max_points: 4, mark: :smooth)
+  expect tile == Tile(:square_slide)
+}
+
+test "max_tiles counts every copy of a long diagonal tile whose box meets the window" {
+  var tile = Tile(:hexagon_slide)
+  tile.move_point(id(0, 0), at(12_040, -12_080))
+  spot = Window { x: 50_000.0, y: 50_000.0, width: 0.0, height: 0.0 }
+  expect tile.placements(spot).size == 5202 and tile.placements_in_colors(spot, 5).size == 5202
+  expect tile.placements(spot, max_tiles: 5201) fails :too_many_tiles(5201)
+  expect tile.placements_in_colors(spot, 5, max_tiles: 5201) fails :too_many_tiles(5201)
 }

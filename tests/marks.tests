@@ -84,3 +84,12 @@ test "a dragged bend keeps its mark, and its curve follows" {
   redrawn.set_bends(0, [at(30, -20), at(80, 10)], marks)
   expect tile == redrawn and tile.outline() == redrawn.outline()
 }
+
+test "removing the last smooth bend, from the partner, leaves a tile with no curves" {
+  var tile = Tile(:square_slide)
+  tile.set_bends(0, [at(30, -20), at(90, -20)], [:smooth, :sharp])
+  tile.remove_point(id(2, 2))
+  expect tile.marks.flatten().all(mark => mark is :sharp)
+  expect tile.outline()
+    == [at(0, 0), at(90, -20), at(120, 0), at(120, 120), at(90, 100), at(0, 120)]
+}

@@ -155,3 +155,17 @@ test "for any number, a copy keeps its color through edits and in another window
     expect after.size > 4 and after.all(placement => before.has(placement))
   }
 }
+
+test "finished pictures of nine squares keep their colors" {
+  (colors, last) = each((4, 0), (5, 4), (6, 4))
+  placements = Tile(:square_slide).placements_in_colors(nine_squares, colors)
+  expect placements.map(placement => Int(placement.color)) == [0, 1, 2, 1, 2, 3, 2, 3, last]
+}
+
+test "finished pictures of pentagons and hexagons keep their shares of six colors" {
+  window = Window { x: 0.0, y: 0.0, width: 900_000.0, height: 600_000.0 }
+  pentagons = Tile(:pentagon_quarter_turn).placements_in_colors(window, 6)
+  hexagons = Tile(:hexagon_double_flip).placements_in_colors(window, 6)
+  expect tally(pentagons, 6) == [9, 14, 18, 13, 9, 0]
+  expect tally(hexagons, 6) == [6, 17, 22, 16, 5, 0]
+}

@@ -117,3 +117,10 @@ test "a curved piece is picked where it's drawn, and named by the id that splits
   expect tile.segment_near(Position { x: 120_000.0, y: 60_000.0 }, 100.0) == id(1, 1)
   expect tile.segment_near(Position { x: 30_000.0, y: -15_000.0 }, 100.0) is none
 }
+
+test "a radius of 0 picks what's exactly there, and a negative one picks nothing" {
+  tile = Tile(:square_slide)
+  (corner, middle) = (Position { x: 120_000.0, y: 0.0 }, Position { x: 60_000.0, y: 0.0 })
+  expect tile.point_near(corner, 0.0) == id(1, 0) and tile.segment_near(middle, 0.0) == id(0, 1)
+  expect tile.point_near(corner, -1.0) is none and tile.segment_near(middle, -1.0) is none
+}
