@@ -11,6 +11,7 @@ import ./core/layout
 import ./core/outline
 import ./core/picking
 import ./core/placements
+import ./core/refusal
 import ./core/scheme
 import ./core/tile
 import ./core/zigzag
@@ -27,7 +28,7 @@ pub type Zigzag = zigzag.Zigzag
 pub type Offset = zigzag.Offset
 pub type Repeats = zigzag.Repeats
 
-pub type Refusal = tile.Refusal
+pub type Refusal = refusal.Refusal
 pub type Contact = outline.Contact
 pub type Segment = outline.Segment
 
