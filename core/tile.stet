@@ -9,11 +9,14 @@ import ./coloring {
 }
 import ./corners { are_linked, with_corner_at }
 import ./curves { Mark, is_curved, max_curved_points, runs_through, traced }
+import ./edges {
+  are_all_sharp, are_in_range, carried, carried_marks, copies_agree, copies_back, has_curves,
+  has_same_ends, is_closed, is_copy, joined, leads_on, marks_agree, marks_fit, matches_partner,
+  new_bends_fit, new_marks_fit, next_edge, outline_of, partners_match, point_count,
+}
 import ./lattice { Grid, Point, Position, Transform, flips, maps }
 import ./layout { Link, coloring_of, is_paired, layout_of }
-import ./outline {
-  Contact, find_contact, following, is_in_range, is_real, is_simple, max_coordinate,
-}
+import ./outline { find_contact, following, is_in_range, is_real, is_simple }
 import ./picking { PointId, nearest_point, nearest_segment, piece_with }
 import ./placements {
   ColorError, Extremes, Placement, Window, WindowError, are_same_copies, coloring_with,
@@ -514,21 +517,6 @@ fn Tile.corner_at(self, id: PointId) -> Size? {
   if id.index == @edges[id.edge].size - 1 { following(id.edge, @edges.size) } else { none }
 }
 
-// An edge's points as its partner has them.
-fn carried(path: [Point], link: Link) -> List<Point> {
-  claim is_copy(path, link, result)
-
-  copies = path.map(point => link.transform.apply(point))
-  if link.transform.is_flip() { copies } else { copies.reversed() }
-}
-
-// An edge's marks as its partner has them.
-fn carried_marks(marks: [Mark], link: Link) -> List<Mark> {
-  claim marks_follow(marks, link, result)
-
-  if link.transform.is_flip() { copy marks } else { marks.reversed() }
-}
-
 // Spreads marks out to every `stride`th index, with `filler` between them.
 fn padded(marks: [Mark], stride: Int, filler: Mark) -> List<Mark> {
   proved require marks.size >= 1, stride >= 1
@@ -537,12 +525,6 @@ fn padded(marks: [Mark], stride: Int, filler: Mark) -> List<Mark> {
   List.filled_by((marks.size - 1) * stride + 1, index => {
     if index % stride == 0 { marks[index / stride] } else { filler }
   })
-}
-
-fn has_curves(marks: [List<Mark>]) -> Bool {
-  claim result == not are_all_sharp(marks)
-
-  marks.any(edge_marks => edge_marks.has(:smooth))
 }
 
 // Makes the tile that has these edges and marks, if its outline is sound. `max_points` only limits
@@ -613,20 +595,6 @@ fn traced_edges(scheme: Scheme, edges: [List<Point>], marks: [List<Mark>]) -> Li
 
   proof traces_fit(edges, traces, layout.links)
   traces
-}
-
-fn point_count(edges: [List<Point>]) -> Int {
-  claim if is_closed(edges) { result == joined(edges).size }
-
-  edges.sum(path => path.size - 1)
-}
-
-fn outline_of(edges: [List<Point>]) -> List<Point> {
-  claim result == joined(edges)
-
-  var points = List<Point>()
-  for path in edges { points.extend(path[..path.size - 1]) }
-  points
 }
 
 fn check_marks(edges: [List<Point>], marks: [List<Mark>], links: [Link]) fails Refusal {
