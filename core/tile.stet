@@ -8,11 +8,11 @@ import ./coloring {
   ColorCount, color_changes_across, color_of, colors_repeat, every_block_is_even, tiles_in_block,
 }
 import ./corners { are_linked, with_corner_at }
-import ./curves { Mark, is_curved, max_curved_points, runs_through, traced }
+import ./curves { Mark, is_curved, max_curved_points }
 import ./edges {
-  are_all_sharp, are_in_range, carried, carried_marks, copies_agree, copies_back, has_curves,
-  has_same_ends, is_closed, is_copy, joined, leads_on, marks_agree, marks_fit, matches_partner,
-  new_bends_fit, new_marks_fit, next_edge, outline_of, partners_match, point_count,
+  are_all_sharp, are_in_range, carried, carried_marks, copies_agree, has_curves, has_same_ends,
+  is_closed, is_copy, joined, leads_on, marks_agree, marks_fit, matches_partner, new_bends_fit,
+  new_marks_fit, next_edge, outline_of, partners_match, point_count,
 }
 import ./lattice { Grid, Point, Position, Transform, flips, maps }
 import ./layout { Link, coloring_of, is_paired, layout_of }
@@ -25,6 +25,7 @@ import ./placements {
 }
 import ./refusal { Refusal }
 import ./scheme { Scheme }
+import ./tracing { traced_edges }
 import ./zigzag { Zigzag, is_spread, stride_of, zigzag_spreads, zigzagged }
 
 // The edges run counterclockwise. Each lists its points from one corner to the next, with both
@@ -559,42 +560,6 @@ fn checked_tile(
   if point_count(curves) > limit { fail :too_many_points(limit) }
   check_outline(curves)
   Tile { scheme, edges, marks, curves }
-}
-
-// The edges with the points of their curves, or none if one of them alone has too many.
-//
-// Rounding a turned curve doesn't give the turned copy of the rounded one. So only the first of
-// two partners is traced, whichever was edited.
-fn traced_edges(scheme: Scheme, edges: [List<Point>], marks: [List<Mark>]) -> List<List<Point>>? {
-  proved require is_closed(edges), partners_match(edges, layout_of(scheme).links)
-  claim if result is some(curves) {
-    is_closed(curves)
-      and partners_match(curves, layout_of(scheme).links)
-      and every edge in 0..edges.size { runs_through(curves[edge], edges[edge]) }
-  }
-
-  layout = layout_of(scheme)
-  var traces = List<List<Point>>()
-  for edge, link in layout.links {
-    invariant every done in 0..edge { runs_through(traces[done], edges[done]) }
-
-    if link.partner < edge {
-      trace = carried(traces[link.partner], layout.links[link.partner])
-      proof copy_runs_through(
-        traces[link.partner],
-        edges[link.partner],
-        layout.links[link.partner],
-        trace,
-        edges[edge],
-      )
-      traces.push(trace)
-    } else {
-      traces.push(try traced(edges[edge], marks[edge], layout.grid))
-    }
-  }
-
-  proof traces_fit(edges, traces, layout.links)
-  traces
 }
 
 fn check_marks(edges: [List<Point>], marks: [List<Mark>], links: [Link]) fails Refusal {

@@ -91,45 +91,6 @@ proof fn same_marks_everywhere(before: Tile, after: Tile, edge: Int) {
   marks_agree(before.marks[edge], link, before.marks[link.partner], after.marks[link.partner])
 }
 
-proof fn copy_runs_through(
-  trace: [Point],
-  path: [Point],
-  link: Link,
-  other_trace: [Point],
-  other_path: [Point],
-) {
-  require runs_through(trace, path),
-    is_copy(trace, link, other_trace),
-    is_copy(path, link, other_path)
-  claim runs_through(other_trace, other_path)
-
-  prove every index in 0..path.size { other_trace.has(other_path[index]) } by {
-    point = path[if flips(link.transform) { index } else { path.size - 1 - index }]
-    prove maps(link.transform, point, other_path[index])
-    if trace.find(point) is some(at) {
-      prove other_trace[if flips(link.transform) { at } else { trace.size - 1 - at }]
-        == other_path[index]
-    }
-  }
-}
-
-proof fn traces_fit(edges: [List<Point>], traces: [List<Point>], links: [Link]) {
-  require is_closed(edges), traces.size == edges.size == links.size
-  require every edge in 0..links.size { is_paired(links, edge) }
-  require every edge in 0..links.size { runs_through(traces[edge], edges[edge]) }
-  require every edge in 0..links.size {
-    partner = links[edge].partner
-    if partner < edge { is_copy(traces[partner], links[partner], traces[edge]) }
-  }
-
-  claim is_closed(traces) and partners_match(traces, links)
-
-  prove every edge in 0..links.size { matches_partner(traces, links, edge) } by {
-    partner = links[edge].partner
-    if partner < edge { copies_back(traces[partner], traces[edge], links, partner) }
-  }
-}
-
 // However two tiles were made, the same scheme, placed points and marks give the same outline.
 pub proof fn outline_has_no_history(a: Tile, b: Tile) {
   require a.scheme == b.scheme, a.edges == b.edges, a.marks == b.marks
