@@ -4,6 +4,7 @@
 part area, tile_rules
 
 import ./cell { Address, Site, placed, site_across }
+import ./checks { check_edges, check_marks, check_outline }
 import ./coloring {
   ColorCount, color_changes_across, color_of, colors_repeat, every_block_is_even, tiles_in_block,
 }
@@ -11,12 +12,12 @@ import ./corners { are_linked, with_corner_at }
 import ./curves { Mark, is_curved, max_curved_points }
 import ./edges {
   are_all_sharp, are_in_range, carried, carried_marks, copies_agree, has_curves, has_same_ends,
-  is_closed, is_copy, joined, leads_on, marks_agree, marks_fit, matches_partner, new_bends_fit,
-  new_marks_fit, next_edge, outline_of, partners_match, point_count,
+  is_closed, is_copy, joined, marks_agree, marks_fit, new_bends_fit, new_marks_fit, next_edge,
+  outline_of, partners_match, point_count,
 }
 import ./lattice { Grid, Point, Position, Transform, flips, maps }
 import ./layout { Link, coloring_of, is_paired, layout_of }
-import ./outline { find_contact, following, is_in_range, is_real, is_simple }
+import ./outline { following, is_in_range, is_simple }
 import ./picking { PointId, nearest_point, nearest_segment, piece_with }
 import ./placements {
   ColorError, Extremes, Placement, Window, WindowError, are_same_copies, coloring_with,
@@ -85,22 +86,7 @@ pub fn Tile.from_edges(
   }
 
   links = layout_of(scheme).links
-  if edges.size != links.size or edges.any(path => path.size < 2) { fail :does_not_fit }
-  for edge, path in edges {
-    invariant every done in 0..edge {
-      leads_on(edges, done) and matches_partner(edges, links, done)
-    }
-
-    if not path.all(is_in_range) { fail :out_of_range }
-    if path[path.size - 1] != edges[following(edge, edges.size)][0] { fail :does_not_fit }
-    copies = carried(path, links[edge])
-    prove if matches_partner(edges, links, edge) { edges[links[edge].partner] == copies } by {
-      copies_agree(path, links[edge], edges[links[edge].partner], copies)
-    }
-
-    if edges[links[edge].partner] != copies { fail :does_not_fit }
-  }
-
+  check_edges(edges, links)
   if marks is some(given) {
     check_marks(edges, given, links)
     return checked_tile(scheme, edges, copy given)
@@ -560,27 +546,4 @@ fn checked_tile(
   if point_count(curves) > limit { fail :too_many_points(limit) }
   check_outline(curves)
   Tile { scheme, edges, marks, curves }
-}
-
-fn check_marks(edges: [List<Point>], marks: [List<Mark>], links: [Link]) fails Refusal {
-  proved require is_closed(edges), partners_match(edges, links)
-  claim succeeds == marks_fit(edges, marks, links)
-
-  if marks.size != edges.size { fail :does_not_fit }
-  for edge, own in marks {
-    if own.size != edges[edge].size { fail :does_not_fit }
-    if own[0] is :smooth or own[own.size - 1] is :smooth { fail :does_not_fit }
-    if marks[links[edge].partner] != carried_marks(own, links[edge]) { fail :does_not_fit }
-  }
-}
-
-fn check_outline(edges: [List<Point>]) fails Refusal {
-  proved require is_closed(edges)
-  claim succeeds == (are_in_range(edges) and is_simple(joined(edges)))
-  claim if fails :touches_itself(_) { not is_simple(joined(edges)) }
-  claim if fails :touches_itself(contact) { is_real(joined(edges), contact) }
-
-  points = outline_of(edges)
-  if not points.all(is_in_range) { fail :out_of_range }
-  if find_contact(points) is some(contact) { fail :touches_itself(contact) }
 }
