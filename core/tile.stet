@@ -1,7 +1,7 @@
 // A tile, and the edits that reshape it. Each edit works on a copy of the edges, which replaces
 // them only if its outline is sound.
 
-part area, tile_rules
+part area, copies, copy_rules, tile_rules
 
 import ./cell { Address, Site, placed, site_across }
 import ./checks { check_edges, check_marks, check_outline }
@@ -102,9 +102,6 @@ pub fn Tile.from_edges(
 
 pub fn Tile.grid(self) -> Grid { layout_of(@scheme).grid }
 
-// The fewest colors that keep the scheme's neighbors different. `placements` uses that many.
-pub fn Tile.color_count(self) -> ColorCount { layout_of(@scheme).default_coloring().count }
-
 // For each edge, its partner and the transform that lays it there.
 pub fn Tile.links(self) -> [Link] { layout_of(@scheme).links }
 
@@ -114,107 +111,6 @@ pub fn Tile.outline(self) -> List<Point> {
   claim result == joined(drawn(@edges, @curves))
 
   outline_of(@drawn_edges())
-}
-
-// The copies that cover a window: each one whose bounding box meets it, so some may be out of
-// sight. It fails if there are more than `max_tiles`, which may be any whole number.
-pub fn Tile.placements(self, window: Window, max_tiles: Int = 1_000_000) -> List<Placement>
-    fails WindowError {
-  spec layout = layout_of(@scheme)
-  claim (fails :bad_window) == not is_sound(window)
-  claim if fails :too_many_tiles(limit) { limit == max_tiles }
-  claim if succeeds { result.size <= max_tiles }
-
-  // The next claim says more, but only this one is short enough to prove a caller's lookup.
-  claim if succeeds { result.all(placement => placement.color < 3) }
-  claim if succeeds {
-    every placement in result {
-      is_genuine(layout, placement) and placement.color < @color_count()
-    }
-  }
-
-  claim if succeeds {
-    every late in 0..result.size {
-      every early in 0..late { result[early].address != result[late].address }
-    }
-  }
-
-  claim if succeeds {
-    view = view_of(window, layout.grid)
-    every address: Address {
-      if may_show(layout, joined(drawn(@edges, @curves)), address, view) { lists(result, address) }
-    }
-  }
-
-  claim if succeeds {
-    every a in result {
-      every b in result {
-        if share_an_edge(layout.links, a, b) { a.color != b.color }
-      }
-    }
-  }
-
-  placements = covering(layout_of(@scheme), @outline(), view_of(window, @grid()), max_tiles)
-  prove every a in placements {
-    every b in placements {
-      if share_an_edge(layout.links, a, b) { a.color != b.color }
-    }
-  } by {
-    colors_differ(layout, layout.default_coloring(), a, b)
-  }
-
-  placements
-}
-
-// The same copies, in `colors` colors that are numbered from 0 and used equally. There may be from
-// `color_count()` to 6.
-pub fn Tile.placements_in_colors(
-  self,
-  window: Window,
-  colors: Int,
-  max_tiles: Int = 1_000_000,
-) -> List<Placement> fails WindowError | ColorError {
-  spec layout = layout_of(@scheme)
-  claim if not is_sound(window) {
-    fails :bad_window
-  } else if not (2 <= colors <= 6) {
-    fails :bad_color_count
-  } else if colors < @color_count() {
-    fails :too_few_colors(_)
-  } else if @placements(window, max_tiles) returns plain {
-    succeeds and are_same_copies(plain, result) and (colors != @color_count() or result == plain)
-  } else {
-    fails :too_many_tiles(max_tiles)
-  }
-
-  claim if succeeds { result.all(placement => placement.color < colors) }
-  claim if succeeds {
-    every placement in result { is_colored_by(coloring_of(layout, colors), placement) }
-  }
-
-  claim if succeeds {
-    every a in result {
-      every b in result {
-        if share_an_edge(layout.links, a, b) { a.color != b.color }
-      }
-    }
-  }
-
-  // A bad window is reported before a bad number, and too many tiles after it.
-  view = view_of(window, @grid())
-  own_layout = layout_of(@scheme)
-  coloring = coloring_with(own_layout, colors)
-  var placements = covering(own_layout, @outline(), view, max_tiles)
-  if colors != own_layout.default_coloring().count { recolor(edit placements, coloring) }
-  prove every a in placements {
-    every b in placements {
-      if share_an_edge(layout.links, a, b) { a.color != b.color }
-    }
-  } by {
-    colors_differ(layout, coloring, a, b)
-  }
-
-  placements
 }
 
 // The closest placed point within `radius` of a position, for move_point or remove_point.
