@@ -35,24 +35,11 @@ pub fn Tile.placements(self, window: Window, max_tiles: Int = 1_000_000) -> List
     }
   }
 
-  claim if succeeds {
-    every a in result {
-      every b in result {
-        if share_an_edge(layout.links, a, b) { a.color != b.color }
-      }
-    }
-  }
+  claim if succeeds { all_neighbors_differ(layout.links, result) }
 
-  placements = covering(layout_of(@scheme), @outline(), view_of(window, @grid()), max_tiles)
-  prove every a in placements {
-    every b in placements {
-      if share_an_edge(layout.links, a, b) { a.color != b.color }
-    }
-  } by {
-    colors_differ(layout, layout.default_coloring(), a, b)
-  }
-
-  placements
+  view = view_of(window, @grid())
+  coloring = layout_of(@scheme).default_coloring()
+  covering(layout_of(@scheme), coloring, @outline(), view, max_tiles)
 }
 
 // The same copies, in `colors` colors that are numbered from 0 and used equally. There may be from
@@ -81,27 +68,10 @@ pub fn Tile.placements_in_colors(
     every placement in result { is_colored_by(coloring_of(layout, colors), placement) }
   }
 
-  claim if succeeds {
-    every a in result {
-      every b in result {
-        if share_an_edge(layout.links, a, b) { a.color != b.color }
-      }
-    }
-  }
+  claim if succeeds { all_neighbors_differ(layout.links, result) }
 
   // A bad window is reported before a bad number, and too many tiles after it.
   view = view_of(window, @grid())
-  own_layout = layout_of(@scheme)
-  coloring = coloring_with(own_layout, colors)
-  var placements = covering(own_layout, @outline(), view, max_tiles)
-  if colors != own_layout.default_coloring().count { recolor(edit placements, coloring) }
-  prove every a in placements {
-    every b in placements {
-      if share_an_edge(layout.links, a, b) { a.color != b.color }
-    }
-  } by {
-    colors_differ(layout, coloring, a, b)
-  }
-
-  placements
+  coloring = coloring_with(layout_of(@scheme), colors)
+  covering(layout_of(@scheme), coloring, @outline(), view, max_tiles)
 }

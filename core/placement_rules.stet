@@ -25,6 +25,14 @@ pub spec fn share_an_edge(links: [Link], a: Placement, b: Placement) -> Bool {
   any link in links { composes(a.transform, link.transform, b.transform) }
 }
 
+pub spec fn all_neighbors_differ(links: [Link], placements: [Placement]) -> Bool {
+  every a in placements {
+    every b in placements {
+      if share_an_edge(links, a, b) { a.color != b.color }
+    }
+  }
+}
+
 // This holds even of placements from different windows.
 pub proof fn colors_differ(layout: Layout, coloring: Coloring, a: Placement, b: Placement) {
   require layout.colorings.has(coloring), is_colored_by(coloring, a), is_colored_by(coloring, b)

@@ -74,9 +74,50 @@ pub fn view_of(window: Window, grid: Grid) -> Bounds fails WindowError {
 
 fn whole(number: F64) -> Int { number.to_int() else panic("the window's range was checked") }
 
-// Every copy of the outline whose own upright box meets the view.
-pub fn covering(layout: Layout, outline: [Point], view: Bounds, max_tiles: Int) -> List<Placement>
-    fails WindowError {
+// The layout's coloring that has this many colors.
+pub fn coloring_with(layout: Layout, colors: Int) -> read Coloring fails ColorError {
+  claim if succeeds { result == coloring_of(layout, colors) }
+  claim if succeeds { result.count == colors }
+
+  if not (2 <= colors <= max_colors) { fail :bad_color_count }
+  layout.colorings.first_where(coloring => coloring.count == colors)
+    else fail :too_few_colors(layout.default_coloring().count)
+}
+
+// Every copy of the outline whose own upright box meets the view, in one of the layout's colorings.
+internal fn covering(
+  layout: Layout,
+  coloring: Coloring,
+  outline: [Point],
+  view: Bounds,
+  max_tiles: Int,
+) -> List<Placement> fails WindowError {
+  proved require layout.colorings.has(coloring)
+  claim if succeeds { result.all(placement => placement.color < coloring.count) }
+  claim if succeeds { all_neighbors_differ(layout.links, result) }
+
+  // Any coloring but the default one takes a second pass. In return, the search never sees which
+  // was asked for, and that's all it takes to prove that the choice changes nothing but the colors.
+  var placements = default_covering(layout, outline, view, max_tiles)
+  if coloring.count != layout.default_coloring().count { recolor(edit placements, coloring) }
+  prove every a in placements {
+    every b in placements {
+      if share_an_edge(layout.links, a, b) { a.color != b.color }
+    }
+  } by {
+    colors_differ(layout, coloring, a, b)
+  }
+
+  placements
+}
+
+// The same, in the default coloring.
+fn default_covering(
+  layout: Layout,
+  outline: [Point],
+  view: Bounds,
+  max_tiles: Int,
+) -> List<Placement> fails WindowError {
   claim if succeeds {
     every placement in result { is_genuine(layout, placement) }
   }
@@ -186,16 +227,7 @@ fn placement_at(layout: Layout, address: Address) -> Placement {
   Placement { address, transform, color: layout.default_coloring().color(address) }
 }
 
-pub fn coloring_with(layout: Layout, colors: Int) -> read Coloring fails ColorError {
-  claim if succeeds { result == coloring_of(layout, colors) }
-  claim if succeeds { result.count == colors }
-
-  if not (2 <= colors <= max_colors) { fail :bad_color_count }
-  layout.colorings.first_where(coloring => coloring.count == colors)
-    else fail :too_few_colors(layout.default_coloring().count)
-}
-
-pub fn recolor(edit placements: [Placement], coloring: Coloring) {
+fn recolor(edit placements: [Placement], coloring: Coloring) {
   claim are_same_copies(old placements, placements)
   claim every placement in placements { is_colored_by(coloring, placement) }
   claim placements.all(placement => placement.color < coloring.count)
