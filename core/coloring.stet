@@ -5,8 +5,11 @@ import ./lattice { Transform, composes, turns_compose }
 
 pub const max_colors = 6
 
-// How many colors a pattern is drawn in, and the fewest that a scheme needs.
+// How many colors a pattern is drawn in.
 pub type PaletteSize = Int where 2 <= it <= max_colors
+
+// The fewest colors that a scheme needs, which `Tile.color_count` returns. A caller may ask for
+// more.
 pub type ColorCount = Int where 2 <= it <= 3
 
 pub type Color = Int where 0 <= it < max_colors
@@ -32,7 +35,7 @@ pub fn Coloring.color(self, address: Address) -> Color {
 
 // Looks for a coloring that keeps neighbors different, and uses `count` colors equally. Each of
 // `moves` takes a tile to a neighbor. Callers see the first that's found, so the order has to stay.
-pub fn find_coloring(cell: Cell, moves: [Transform], count: ColorCount) -> Coloring? {
+pub fn find_coloring(cell: Cell, moves: [Transform], count: PaletteSize) -> Coloring? {
   claim if result is some(coloring) {
     coloring.count == count and keeps_apart(coloring, cell, moves) and starts_even(coloring, cell)
   }

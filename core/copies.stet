@@ -18,7 +18,7 @@ pub fn Tile.placements(self, window: Window, max_tiles: Int = 1_000_000) -> List
   claim if succeeds { result.all(placement => placement.color < 3) }
   claim if succeeds {
     every placement in result {
-      is_genuine(layout, placement) and placement.color < @color_count()
+      is_default_placement(layout, placement) and placement.color < @color_count()
     }
   }
 
@@ -63,6 +63,7 @@ pub fn Tile.placements_in_colors(
     fails :too_many_tiles(max_tiles)
   }
 
+  // As in `placements`, this stands alone so that it can prove a caller's lookup.
   claim if succeeds { result.all(placement => placement.color < colors) }
   claim if succeeds {
     every placement in result { is_colored_by(coloring_of(layout, colors), placement) }

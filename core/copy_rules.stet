@@ -10,7 +10,7 @@ pub proof fn no_drawn_copy_is_missing(
   placement: Placement,
   extremes: Extremes,
 ) {
-  require is_genuine(layout_of(tile.scheme), placement)
+  require is_default_placement(layout_of(tile.scheme), placement)
   require is_drawn_in(
     window,
     tile.grid(),

@@ -35,12 +35,12 @@ pub type Layout {
   }
   claim every coloring in @colorings { starts_even(coloring, @cell) }
 
-// The coloring with the fewest colors.
+// The coloring with the fewest colors, which a caller gets if it gives no number.
 pub fn Layout.default_coloring(self) -> read Coloring { @colorings[0] }
 
 // The coloring that has this many colors, for a number that has one.
 pub spec fn coloring_of(layout: Layout, colors: Int) -> Coloring {
-  layout.colorings.get(colors - layout.colorings[0].count) else layout.colorings[0]
+  layout.colorings.get(colors - layout.default_coloring().count) else layout.default_coloring()
 }
 
 // Whether an edge and another one name each other as partners, by links that undo each other.

@@ -2,8 +2,9 @@
 
 part of placements
 
-// Whether a placement has the transform and the color that go with its address.
-pub spec fn is_genuine(layout: Layout, placement: Placement) -> Bool {
+// Whether a placement has its address's transform, and that address's color in the default
+// coloring.
+pub spec fn is_default_placement(layout: Layout, placement: Placement) -> Bool {
   is_at(layout.cell, placement.address, placement.transform)
     and is_colored_by(layout.default_coloring(), placement)
 }
@@ -147,7 +148,9 @@ pub proof fn drawn_copy_may_show(
   placement: Placement,
   extremes: Extremes,
 ) {
-  require is_sound(window), is_rounded_out(window, layout.grid, view), is_genuine(layout, placement)
+  require is_sound(window),
+    is_rounded_out(window, layout.grid, view),
+    is_default_placement(layout, placement)
   require is_drawn_in(window, layout.grid, outline, placement.transform, extremes)
   claim may_show(layout, outline, placement.address, view)
 
@@ -245,5 +248,5 @@ spec fn shift_across(layout: Layout, address: Address) -> Int {
 
 spec fn grew_from(before: [Placement], after: [Placement], layout: Layout) -> Bool {
   before.is_prefix_of(after)
-    and every index in before.size..after.size { is_genuine(layout, after[index]) }
+    and every index in before.size..after.size { is_default_placement(layout, after[index]) }
 }

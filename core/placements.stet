@@ -6,7 +6,9 @@
 part placement_rules
 
 import ./cell { Address, is_at }
-import ./coloring { Color, ColorCount, Coloring, color_at, max_colors, neighbors_differ }
+import ./coloring {
+  Color, ColorCount, Coloring, PaletteSize, color_at, max_colors, neighbors_differ,
+}
 import ./lattice { Grid, Point, Transform, composes, maps }
 import ./layout { Layout, Link, coloring_of }
 import ./outline { Bounds }
@@ -30,8 +32,10 @@ WindowError is Shown {
   }
 }
 
-// Why a number of colors was refused. `too_few_colors` has the fewest that the scheme needs. These
-// aren't cases of WindowError, so that a program which gives no number doesn't have to match them.
+// Why a number of colors was refused. `bad_color_count` means that it isn't from 2 to 6, and so,
+// despite its name, has nothing to do with ColorCount. `too_few_colors` has the fewest that the
+// scheme needs. These aren't cases of WindowError, so that a program which gives no number doesn't
+// have to match them.
 pub type ColorError = bad_color_count | too_few_colors(ColorCount)
 
 ColorError is Shown {
@@ -79,7 +83,7 @@ pub fn coloring_with(layout: Layout, colors: Int) -> read Coloring fails ColorEr
   claim if succeeds { result == coloring_of(layout, colors) }
   claim if succeeds { result.count == colors }
 
-  if not (2 <= colors <= max_colors) { fail :bad_color_count }
+  if PaletteSize.of(colors) is none { fail :bad_color_count }
   layout.colorings.first_where(coloring => coloring.count == colors)
     else fail :too_few_colors(layout.default_coloring().count)
 }
@@ -119,11 +123,11 @@ fn default_covering(
   max_tiles: Int,
 ) -> List<Placement> fails WindowError {
   claim if succeeds {
-    every placement in result { is_genuine(layout, placement) }
+    every placement in result { is_default_placement(layout, placement) }
   }
 
   claim if succeeds {
-    result.all(placement => placement.color < layout.colorings[0].count)
+    result.all(placement => placement.color < layout.default_coloring().count)
   }
 
   claim if succeeds {
@@ -165,8 +169,8 @@ fn add_aspect(
   spec before = old placements
   claim is_in_order(placements) and every done in placements { done.address.aspect <= aspect }
   claim grew_from(before, placements, layout)
-  claim if (old placements).all(done => done.color < layout.colorings[0].count) {
-    placements.all(done => done.color < layout.colorings[0].count)
+  claim if (old placements).all(done => done.color < layout.default_coloring().count) {
+    placements.all(done => done.color < layout.default_coloring().count)
   }
 
   claim succeeds or fails :too_many_tiles(max_tiles)
@@ -214,14 +218,14 @@ fn add_aspect(
         }
       }
 
-      placements.push(placement_at(layout, Address { aspect, column, row }))
+      placements.push(default_placement_at(layout, Address { aspect, column, row }))
     }
   }
 }
 
-fn placement_at(layout: Layout, address: Address) -> Placement {
-  claim result.address == address and is_genuine(layout, result)
-  claim result.color < layout.colorings[0].count
+fn default_placement_at(layout: Layout, address: Address) -> Placement {
+  claim result.address == address and is_default_placement(layout, result)
+  claim result.color < layout.default_coloring().count
 
   transform = layout.cell.transform_at(address)
   Placement { address, transform, color: layout.default_coloring().color(address) }

@@ -21,8 +21,8 @@ import ./outline { following, is_in_range, is_simple }
 import ./picking { PointId, nearest_point, nearest_segment, piece_with }
 import ./placements {
   ColorError, Extremes, Placement, Window, WindowError, all_neighbors_differ, are_same_copies,
-  coloring_with, covering, drawn_copy_may_show, is_colored_by, is_drawn_in, is_genuine, is_sound,
-  lists, may_show, view_of,
+  coloring_with, covering, drawn_copy_may_show, is_colored_by, is_default_placement, is_drawn_in,
+  is_sound, lists, may_show, view_of,
 }
 import ./refusal { Refusal }
 import ./scheme { Scheme }
