@@ -1,17 +1,15 @@
-import interlock { Address, Placement, Point, Scheme, Tile, Window }
-import ./helpers { block, mangled }
-
-fn square_at(x: F64, y: F64, side: F64) -> Window { Window { x, y, width: side, height: side } }
+import interlock { Address, Placement, Point, Scheme, Tile }
+import ./helpers { block, mangled, window_at }
 
 test "tiles that share a segment have different colors" {
   tile = mangled(each(Scheme.all), 5)
-  window = each(square_at(-7e5, -7e5, 14e5), square_at(-9e14, 2e13, 14e5))
+  window = each(window_at(-7e5, -7e5, 14e5, 14e5), window_at(-9e14, 2e13, 14e5, 14e5))
   expect_neighbors_to_differ(tile, tile.placements(window))
 }
 
 test "tiles that share a segment have different colors, however many there are" {
   tile = mangled(each(Scheme.all), 5)
-  window = each(square_at(-7e5, -7e5, 14e5), square_at(-9e14, 2e13, 14e5))
+  window = each(window_at(-7e5, -7e5, 14e5, 14e5), window_at(-9e14, 2e13, 14e5, 14e5))
   for colors in tile.color_count()..=6 {
     expect_neighbors_to_differ(tile, tile.placements_in_colors(window, colors))
   }
@@ -39,7 +37,7 @@ test "the colors repeat after color_count cells, and all are used" {
   tile = Tile(each(Scheme.all))
   count = tile.color_count()
   var colors = Map<Address, Int>()
-  for placement in tile.placements(square_at(-2e6, -2e6, 4e6)) {
+  for placement in tile.placements(window_at(-2e6, -2e6, 4e6, 4e6)) {
     Address { aspect, column, row } = placement.address
     wrapped = Address { aspect, column: column.floor_mod(count), row: row.floor_mod(count) }
     expect colors.get_or_insert(wrapped, placement.color) == placement.color
@@ -50,8 +48,8 @@ test "the colors repeat after color_count cells, and all are used" {
 
 test "a copy keeps its transform and color through edits, and in another window" {
   scheme = each(Scheme.all)
-  before = Tile(scheme).placements(square_at(-2e6, -2e6, 4e6))
-  after = mangled(scheme, 11).placements(square_at(1e5, -4e5, 3e5))
+  before = Tile(scheme).placements(window_at(-2e6, -2e6, 4e6, 4e6))
+  after = mangled(scheme, 11).placements(window_at(1e5, -4e5, 3e5, 3e5))
   expect after.size > 4 and after.all(placement => before.has(placement))
 }
 
@@ -59,7 +57,7 @@ test "a copy keeps its transform and color through edits, and in another window"
 test "a third color is only used where it's needed" {
   tile = Tile(each(Scheme.all))
   var meeting = Map<Point, Int>()
-  for placement in tile.placements(square_at(-1e6, -1e6, 2e6)) {
+  for placement in tile.placements(window_at(-1e6, -1e6, 2e6, 2e6)) {
     for corner in tile.outline() { meeting.increment(placement.transform.apply(corner)) }
   }
 
@@ -67,7 +65,7 @@ test "a third color is only used where it's needed" {
     tile.outline().all(corner => (meeting.get(corner) else panic("it's in the window")) % 2 == 0)
   expect tile.color_count() == if is_even { 2 } else { 3 }
   if not is_even {
-    expect tile.placements_in_colors(square_at(0.0, 0.0, 1.0), 2) fails :too_few_colors(3)
+    expect tile.placements_in_colors(window_at(0.0, 0.0, 1.0, 1.0), 2) fails :too_few_colors(3)
   }
 }
 
@@ -105,6 +103,6 @@ table established_colors(scheme: Scheme) -> Str {
 
 test "each scheme keeps the colors that it has always had" {
   scheme = each(Scheme.all)
-  placements = block(Tile(scheme).placements(square_at(-1e6, -1e6, 2e6)), 0, 0, 2)
+  placements = block(Tile(scheme).placements(window_at(-1e6, -1e6, 2e6, 2e6)), 0, 0, 2)
   expect placements.map(placement => "{placement.color}").join("") == established_colors(scheme)
 }

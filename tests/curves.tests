@@ -1,5 +1,5 @@
-import interlock { Mark, Point, Refusal, Tile, Window }
-import ./helpers { arch, at, id, passes }
+import interlock { Mark, Point, Refusal, Tile }
+import ./helpers { arch, at, id, passes, window_at }
 
 test "a smooth bend makes an arch, and its partner the same one" {
   tile = arch()
@@ -55,7 +55,7 @@ test "placements go by the box around the curve" {
 }
 
 fn lists_unmoved_copy(tile: Tile, y: F64) -> Bool {
-  placements = tile.placements(Window { x: 60_000.0, y, width: 0.0, height: 0.0 })
+  placements = tile.placements(window_at(60_000.0, y, 0.0, 0.0))
   placements.any(placement => placement.transform.shift == at(0, 0))
 }
 

@@ -1,9 +1,9 @@
 // No gap and no overlap, on tiles that small edits don't reach. It's all in exact arithmetic, and
 // the copies come from the wallpaper group, and not from the links or from `placements`.
 
-import interlock { Point, Scheme, Tile, Transform, Window }
+import interlock { Point, Scheme, Tile, Transform }
 import random
-import ./helpers { cell_of, id, moves_between, twice_area }
+import ./helpers { cell_of, id, moves_between, twice_area, window_at }
 
 type Whereabouts = inside | outside | on_border
 
@@ -62,7 +62,7 @@ fn expect_to_fit(tile: Tile, edit rng: random.Rng) {
 
   // However far its copies reach, a window that's just one spot gets all that are there.
   spot = tile.grid().position(outline[0])
-  listed = tile.placements(Window { x: spot.x, y: spot.y, width: 0.0, height: 0.0 })
+  listed = tile.placements(window_at(spot.x, spot.y, 0.0, 0.0))
   for (transform, _) in copies_at(tile, outline[0]) {
     expect listed.count(placement => placement.transform == transform) == 1
   }

@@ -1,9 +1,16 @@
-import interlock { Mark, Placement, Point, PointId, Position, Scheme, Tile, Transform }
+import interlock { Mark, Placement, Point, PointId, Position, Scheme, Tile, Transform, Window }
 import random
 
 // A point, in thousands of steps. A starting tile is about 120 of those across.
 pub fn at(x: Int, y: Int) -> Point { Point { x: x * 1000, y: y * 1000 } }
 pub fn id(edge: Int, index: Int) -> PointId { PointId { edge, index } }
+
+pub fn window_at(x: F64, y: F64, width: F64, height: F64) -> Window {
+  Window { x, y, width, height }
+}
+
+// It meets three columns and three rows of the sliding square.
+pub const nine_squares = window_at(10_000.0, 10_000.0, 340_000.0, 340_000.0)
 
 pub fn twice_area(outline: [Point]) -> Int {
   var total = 0

@@ -1,11 +1,10 @@
 // Counts and limits come from an editor's sliders and boxes, so they may be any whole number.
 
 import interlock { Mark, Refusal, Scheme, Tile, Window, Zigzag }
-import ./helpers { arch, at, id }
+import ./helpers { arch, at, id, nine_squares, window_at }
 
 const least = Int.min_value()
 const most = Int.max_value()
-const nine_squares = Window { x: 10_000.0, y: 10_000.0, width: 340_000.0, height: 340_000.0 }
 
 test "a zigzag with no repeats, or fewer than no rounds, is refused" {
   var tile = Tile(:square_slide)
@@ -145,7 +144,7 @@ test "a rule with no bends still has its counts and its limit checked" {
 test "max_tiles counts every copy of a long diagonal tile whose box meets the window" {
   var tile = Tile(:hexagon_slide)
   tile.move_point(id(0, 0), at(12_040, -12_080))
-  spot = Window { x: 50_000.0, y: 50_000.0, width: 0.0, height: 0.0 }
+  spot = window_at(50_000.0, 50_000.0, 0.0, 0.0)
   expect tile.placements(spot).size == 5202 and tile.placements_in_colors(spot, 5).size == 5202
   expect tile.placements(spot, max_tiles: 5201) fails :too_many_tiles(5201)
   expect tile.placements_in_colors(spot, 5, max_tiles: 5201) fails :too_many_tiles(5201)

@@ -1,7 +1,7 @@
 // What a user is told about a refusal.
 
-import interlock { ColorError, Mark, Point, Refusal, Scheme, Tile, Window, WindowError }
-import ./helpers { at, curvy }
+import interlock { ColorError, Mark, Point, Refusal, Scheme, Tile, WindowError }
+import ./helpers { at, curvy, window_at }
 
 fn misfit_message(attempt: fn() fails Refusal) -> Text {
   attempt() catch refusal {
@@ -63,7 +63,7 @@ test "whichever point of a saved tile is lost or moved, the message speaks of ed
 }
 
 test "someone who gave no limit on tiles is told the limit, and not its name" {
-  window = Window { x: 0.0, y: 0.0, width: 1e9, height: 1e9 }
+  window = window_at(0.0, 0.0, 1e9, 1e9)
   var message = ""
   _ = Tile(:square_slide).placements(window) catch refusal { message = "{refusal}" }
   expect message.contains("1,000,000") and not message.contains("max_tiles")

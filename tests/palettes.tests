@@ -1,10 +1,7 @@
 import interlock { Address, ColorError, Placement, Scheme, Tile, Window }
-import ./helpers { arch, block, curvy }
+import ./helpers { arch, block, curvy, nine_squares, window_at }
 
-fn square_at(x: F64, y: F64, side: F64) -> Window { Window { x, y, width: side, height: side } }
-
-const nine_squares = square_at(10_000.0, 10_000.0, 340_000.0)
-const sixteen_squares = square_at(10_000.0, 10_000.0, 460_000.0)
+const sixteen_squares = window_at(10_000.0, 10_000.0, 460_000.0, 460_000.0)
 
 // How many copies have each color. It panics at a color that isn't below the number.
 fn tally(placements: [Placement], colors: Int) -> List<Int> {
@@ -18,7 +15,8 @@ fn without_colors(placements: [Placement]) -> List<Placement> {
 }
 
 fn only_copy_at(tile: Tile, x: F64, y: F64, colors: Int) -> Placement {
-  [placement] = tile.placements_in_colors(square_at(x, y, 0.0), colors) else panic("it isn't alone")
+  [placement] =
+    tile.placements_in_colors(window_at(x, y, 0.0, 0.0), colors) else panic("it isn't alone")
   placement
 }
 
@@ -40,14 +38,14 @@ test "turning schemes share their colors equally" {
     (Scheme.square_quarter_turn, 6, 144, 24),
   )
 
-  listed = Tile(scheme).placements_in_colors(square_at(-1e6, -1e6, 4e6), colors)
+  listed = Tile(scheme).placements_in_colors(window_at(-1e6, -1e6, 4e6, 4e6), colors)
   placements = block(listed, 0, 0, colors)
   expect placements.size == copies and tally(placements, colors) == List.filled(colors, share)
 }
 
 test "the scheme's own number changes nothing, and six changes only the colors" {
   (scheme, own) = each((Scheme.square_slide, 2), (Scheme.hexagon_third_turn, 3))
-  (tile, window) = (Tile(scheme), square_at(-500_000.0, -500_000.0, 1_000_000.0))
+  (tile, window) = (Tile(scheme), window_at(-500_000.0, -500_000.0, 1_000_000.0, 1_000_000.0))
   (plain, six) = (tile.placements(window), tile.placements_in_colors(window, 6))
   expect tile.placements_in_colors(window, own) == plain
   expect six != plain and without_colors(six) == without_colors(plain)
@@ -99,7 +97,7 @@ test "just the hexagons, the pentagons and three other schemes refuse two colors
 }
 
 test "a narrow border may miss some of the palette" {
-  border = Window { x: 10_000.0, y: 10_000.0, width: 12_000_000.0, height: 120_000.0 }
+  border = window_at(10_000.0, 10_000.0, 12_000_000.0, 120_000.0)
   placements = Tile(:square_slide_half_turn).placements_in_colors(border, 6)
   expect tally(placements, 6) == [51, 101, 50, 0, 0, 0]
 }
@@ -120,7 +118,7 @@ test "every number of colors repeats, and is shared equally in any block, on eve
   tile = Tile(each(Scheme.all))
   colors = each(tile.color_count()..=6)
   (x, y) = each((0.0, 0.0), (-4e15, 3e15))
-  placements = tile.placements_in_colors(square_at(x - 2.5e6, y - 2.5e6, 5e6), colors)
+  placements = tile.placements_in_colors(window_at(x - 2.5e6, y - 2.5e6, 5e6, 5e6), colors)
 
   var seen = Map<Address, Int>()
   for placement in placements {
@@ -129,7 +127,7 @@ test "every number of colors repeats, and is shared equally in any block, on eve
     expect seen.get_or_insert(wrapped, placement.color) == placement.color
   }
 
-  middle = tile.placements(square_at(x, y, 0.0))[0].address
+  middle = tile.placements(window_at(x, y, 0.0, 0.0))[0].address
   aspects = Set.of(placements.map(placement => placement.address.aspect)).size
   for (left, down) in [(2, 2), (3, 2), (1, 4)] {
     copies = block(placements, middle.column - left, middle.row - down, colors)
@@ -138,7 +136,7 @@ test "every number of colors repeats, and is shared equally in any block, on eve
 }
 
 test "the number changes only the colors, and the fewest changes nothing, on every scheme" {
-  (tile, window) = (curvy(each(Scheme.all), 3), square_at(-3e5, 2e5, 6e5))
+  (tile, window) = (curvy(each(Scheme.all), 3), window_at(-3e5, 2e5, 6e5, 6e5))
   plain = tile.placements(window)
   expect tile.placements_in_colors(window, tile.color_count()) == plain
   for colors in tile.color_count()..=6 {
@@ -150,8 +148,8 @@ test "for any number, a copy keeps its color through edits and in another window
   scheme = each(Scheme.all)
   (tile, edited) = (Tile(scheme), curvy(scheme, 11))
   for colors in tile.color_count()..=6 {
-    before = tile.placements_in_colors(square_at(-2e6, -2e6, 4e6), colors)
-    after = edited.placements_in_colors(square_at(1e5, -4e5, 3e5), colors)
+    before = tile.placements_in_colors(window_at(-2e6, -2e6, 4e6, 4e6), colors)
+    after = edited.placements_in_colors(window_at(1e5, -4e5, 3e5, 3e5), colors)
     expect after.size > 4 and after.all(placement => before.has(placement))
   }
 }
@@ -163,7 +161,7 @@ test "finished pictures of nine squares keep their colors" {
 }
 
 test "finished pictures of pentagons and hexagons keep their shares of six colors" {
-  window = Window { x: 0.0, y: 0.0, width: 900_000.0, height: 600_000.0 }
+  window = window_at(0.0, 0.0, 900_000.0, 600_000.0)
   pentagons = Tile(:pentagon_quarter_turn).placements_in_colors(window, 6)
   hexagons = Tile(:hexagon_double_flip).placements_in_colors(window, 6)
   expect tally(pentagons, 6) == [9, 14, 18, 13, 9, 0]

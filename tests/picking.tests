@@ -1,6 +1,6 @@
-import interlock { Grid, Point, Position, Scheme, Tile, Window }
+import interlock { Grid, Point, Position, Scheme, Tile }
 import random
-import ./helpers { arch, at, id, mangled }
+import ./helpers { arch, at, id, mangled, window_at }
 
 test "the closest point within the radius is picked" {
   var tile = Tile(:square_slide)
@@ -91,8 +91,7 @@ test "nothing is near a position that isn't a number" {
 
 test "a click on any copy's segment adds a point to the tile" {
   var tile = mangled(each(Scheme.all), 6)
-  placement = tile.placements(Window { x: 5e5, y: 5e5, width: 1.0, height: 1.0 }).last()
-    else panic("a tile is there")
+  placement = tile.placements(window_at(5e5, 5e5, 1.0, 1.0)).last() else panic("a tile is there")
   (from, to) = (tile.edges[1][0], tile.edges[1][1])
   click = placement.transform.apply(Point { x: (from.x + to.x) / 2, y: (from.y + to.y) / 2 })
 

@@ -1,8 +1,6 @@
 import interlock { Placement, Point, Position, Scheme, Tile, Window }
 import random
-import ./helpers { curvy, mangled }
-
-fn window_at(x: F64, y: F64, width: F64, height: F64) -> Window { Window { x, y, width, height } }
+import ./helpers { curvy, mangled, window_at }
 
 // The outline as it's drawn, measured from the window's corner.
 fn drawn(tile: Tile, placement: Placement, window: Window) -> List<Position> {
