@@ -1,6 +1,6 @@
 import interlock { Point, PointId, Scheme, Tile }
 import random
-import ./helpers { at, edit_at_random, id, moves_between, twice_area }
+import ./helpers { at, edit_at_random, id, moves_between, on_partner, twice_area }
 
 test "a bump on one side of a sliding square is a dent in the other" {
   var tile = Tile(:square_slide)
@@ -110,8 +110,7 @@ test "through any edits, partners match, the area stays, and a refusal changes n
 
     expect twice_area(tile.outline()) == area
     for edge, link in tile.links() {
-      copies = tile.edges[edge].map(point => link.transform.apply(point))
-      expect copies == tile.edges[link.partner] or copies.reversed() == tile.edges[link.partner]
+      expect tile.edges[link.partner] == on_partner(tile.edges[edge], link)
     }
   }
 
@@ -148,8 +147,7 @@ fn modeled(tile: Tile, kind: Edit, spot: PointId, to: Point) -> Tile? {
     if kind is not :add { _ = edges[edge].remove(index) }
     if kind is not :remove { edges[edge].insert(index, to) }
     link = tile.links()[edge]
-    copies = edges[edge].map(point => link.transform.apply(point))
-    edges[link.partner] = if link.transform.is_flip() { copies } else { copies.reversed() }
+    edges[link.partner] = on_partner(edges[edge], link)
   }
 
   Tile.from_edges(tile.scheme, edges) catch _ { return none }

@@ -3,7 +3,7 @@
 
 import interlock { Point, Scheme, Tile, Transform }
 import random
-import ./helpers { cell_of, id, moves_between, twice_area, window_at }
+import ./helpers { cell_of, id, moves_between, on_partner, twice_area, window_at }
 
 type Whereabouts = inside | outside | on_border
 
@@ -140,8 +140,7 @@ fn scattered_edges(
     }
 
     path.push(to)
-    copies = path.map(point => link.transform.apply(point))
-    edges[link.partner] = if link.transform.is_flip() { copies } else { copies.reversed() }
+    edges[link.partner] = on_partner(path, link)
     edges[edge] = path
   }
 

@@ -1,4 +1,6 @@
-import interlock { Mark, Placement, Point, PointId, Position, Scheme, Tile, Transform, Window }
+import interlock {
+  Link, Mark, Placement, Point, PointId, Position, Scheme, Tile, Transform, Window,
+}
 import random
 
 // A point, in thousands of steps. A starting tile is about 120 of those across.
@@ -20,6 +22,13 @@ pub fn twice_area(outline: [Point]) -> Int {
   }
 
   total
+}
+
+// The points that an edge's partner should have. This is the tests' model, so it mustn't call the
+// package's `carried`.
+pub fn on_partner(path: [Point], link: Link) -> List<Point> {
+  copies = path.map(point => link.transform.apply(point))
+  if link.transform.is_flip() { copies } else { copies.reversed() }
 }
 
 // Tries one edit, which may be refused. It keeps to a coarse grid, so that points often land

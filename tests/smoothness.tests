@@ -4,7 +4,7 @@
 import interlock { Grid, Mark, Point, Position, Scheme, Tile }
 import random
 import ../core/curves { traced }
-import ./helpers { curvy, edit_curves_at_random, gap_to_line, id, twice_area }
+import ./helpers { curvy, edit_curves_at_random, gap_to_line, id, on_partner, twice_area }
 
 fn between(a: Position, b: Position, part: F64) -> Position {
   Position { x: a.x + part * (b.x - a.x), y: a.y + part * (b.y - a.y) }
@@ -134,11 +134,7 @@ test "through any edits, curved partners match, the area stays, and a refusal ch
 
     expect twice_area(tile.outline()) == area
     edges = traces_of(tile)
-    for edge, link in tile.links() {
-      copies = edges[edge].map(point => link.transform.apply(point))
-      expect edges[link.partner]
-        == if link.transform.is_flip() { copies } else { copies.reversed() }
-    }
+    for edge, link in tile.links() { expect edges[link.partner] == on_partner(edges[edge], link) }
   }
 
   expect 5 < refused < 75
