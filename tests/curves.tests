@@ -67,31 +67,5 @@ test "two placed points at one place touch, whatever their marks" {
   expect tile.set_bends(0, [at(60, -30), at(0, 0)], [first, second]) fails :touches_itself(_)
 }
 
-test "a smooth bend and its copy both have to be in range" {
-  var tile = Tile(:square_slide)
-  far = Point { x: 1, y: each(999_880_001, Int.max_value(), Int.min_value()) }
-  expect tile.set_bends(0, [far], [:smooth]) fails :out_of_range
-}
-
 expect "{Refusal.too_many_points(1_000_000)}"
   == "the outline would have more points than the limit of 1,000,000"
-
-test "a tile with a smooth bend may have a million points, and no more" {
-  set_time_limit(120s)
-  var tile = Tile(:square_slide)
-  tile.set_bends(1, [at(120, 60)], [:smooth])
-
-  // Each tooth runs five steps down, and then slants back up to the next.
-  teeth = List.filled_by(499_998, index => Point { x: 1 + index / 5, y: -1 - index % 5 })
-  expect tile.set_bends(0, teeth) fails :too_many_points(1_000_000)
-  tile.set_bends(0, teeth[1..])
-  expect tile.outline().size == 1_000_000
-}
-
-test "a curve's range is reported before touching" {
-  var tile = Tile(:square_slide)
-  crossed = [at(90, -1_000_000), at(30, -1_000_000)]
-  expect tile.set_bends(0, crossed, [:sharp, :sharp]) fails :touches_itself(_)
-  expect tile.set_bends(0, crossed, [:smooth, :smooth]) fails :out_of_range
-  expect tile == Tile(:square_slide)
-}

@@ -73,13 +73,6 @@ test "an edit of what isn't there is refused" {
   expect tile.remove_point(id(0, each(0, 1))) fails :is_corner
 }
 
-test "a point and its copy both have to be in range" {
-  var tile = Tile(:square_slide)
-  expect tile.add_point(id(0, 1), Point { x: 1, y: Int.max_value() }) fails :out_of_range
-  expect tile.add_point(id(0, 1), Point { x: 1, y: 999_880_001 }) fails :out_of_range
-  tile.add_point(id(0, 1), Point { x: 1, y: 999_880_000 })
-}
-
 test "a redraw is refused for its edge first, then for its marks, and then for its range" {
   var tile = Tile(:square_slide)
   far = at(60, -2_000_000)

@@ -1,5 +1,5 @@
 import interlock {
-  Link, Mark, Placement, Point, PointId, Position, Scheme, Tile, Transform, Window,
+  Link, Mark, Offset, Placement, Point, PointId, Position, Scheme, Tile, Transform, Window, Zigzag,
 }
 import random
 
@@ -79,6 +79,9 @@ pub fn arch() -> Tile {
   tile.set_bends(0, [at(60, -30)], [:smooth])
   tile
 }
+
+// A rule with one bend, in the middle.
+pub fn peak(out: F64) -> Zigzag { Zigzag { bends: [Offset { along: 0.5, out }] } }
 
 // How far a spot is from the closest place on a line through some positions.
 pub fn gap_to_line(spot: Position, line: [Position]) -> F64 {

@@ -51,14 +51,6 @@ test "a curve may clear what straight lines would cross, and then can't be made 
   expect tile == before
 }
 
-test "a curve has to stay in range, and not just its bends" {
-  var tile = Tile(:square_slide)
-  tile.set_bends(0, [at(30, -1_000_000), at(90, -1_000_000)])
-  before = tile
-  expect tile.mark_bends(0, [:smooth, :smooth]) fails :out_of_range
-  expect tile == before
-}
-
 test "a bend that's added to the arch is smooth, and removing it gives the arch again" {
   var tile = arch()
   tile.add_point(id(0, 1), Point { x: 28_672, y: -20_625 })

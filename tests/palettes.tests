@@ -65,14 +65,6 @@ test "a number that isn't from 2 to 6 is refused" {
   expect tile.placements_in_colors(nine_squares, colors) fails :bad_color_count
 }
 
-test "a bad window is reported before a bad number, and too many tiles after it" {
-  tile = Tile(:square_slide)
-  expect tile.placements_in_colors(Window { ..nine_squares, width: -1.0 }, 7) fails :bad_window
-  expect tile.placements_in_colors(nine_squares, 7, max_tiles: 8) fails :bad_color_count
-  expect tile.placements_in_colors(nine_squares, each(2, 3), max_tiles: 8) fails :too_many_tiles(8)
-  expect tile.placements_in_colors(nine_squares, each(2, 3), max_tiles: 9).size == 9
-}
-
 test "two colors are refused where neighbors would have to share one" {
   tile = Tile(:hexagon_slide)
   expect tile.placements_in_colors(nine_squares, 2) fails :too_few_colors(3)

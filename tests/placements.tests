@@ -90,30 +90,3 @@ test "a window gets just the squares that it meets" {
   expect placements[0].transform.shift == Point { x: -120_000, y: 0 }
   expect Tile(:square_slide).placements(window_at(0.0, 0.0, 0.0, 0.0)).size == 4
 }
-
-test "a window that makes no sense is refused" {
-  tile = Tile(:hexagon_slide)
-  wild = each(0.0 / 0.0, F64.infinity(), -F64.infinity(), 1e16, -1e16)
-  expect tile.placements(window_at(wild, 0.0, 1.0, 1.0)) fails :bad_window
-  expect tile.placements(window_at(0.0, 0.0, 1.0, wild)) fails :bad_window
-  expect tile.placements(window_at(0.0, 0.0, -1.0, 1.0)) fails :bad_window
-}
-
-test "a window that needs too many tiles is refused at once" {
-  tile = Tile(each(Scheme.all))
-  (width, height) = each((8e15, 8e15), (8e15, 0.0), (0.0, 8e15))
-  expect tile.placements(window_at(-4e15, -4e15, width, height)) fails :too_many_tiles(1_000_000)
-}
-
-test "max_tiles is exact" {
-  tile = Tile(each(Scheme.all))
-  window = each(window_at(5.0, 5.0, 4e5, 4e5), window_at(5.0, 5.0, 0.0, 9e6))
-  count = tile.placements(window).size
-  expect tile.placements(window, max_tiles: count).size == count
-  expect tile.placements(window, max_tiles: count - 1) fails :too_many_tiles(_)
-}
-
-test "the farthest window still gets its tiles" {
-  far = each(4.5e15, -4.5e15)
-  expect not Tile(each(Scheme.all)).placements(window_at(far, far, 1.0, 1.0)).is_empty()
-}

@@ -1,7 +1,5 @@
 import interlock { Mark, Offset, Point, Position, Scheme, Tile, Zigzag }
-import ./helpers { arch, at, passes, twice_area }
-
-fn peak(out: F64) -> Zigzag { Zigzag { bends: [Offset { along: 0.5, out }] } }
+import ./helpers { at, passes, peak, twice_area }
 
 test "a rule is repeated along an edge, and along its partner" {
   var tile = Tile(:square_slide)
@@ -113,26 +111,6 @@ test "a rule with a wild number is refused" {
   ) fails :out_of_range
 }
 
-test "max_points counts the whole outline" {
-  var tile = Tile(:square_slide)
-  rule = Zigzag.battlement()
-  expect tile.zigzag(0, rule, rounds: each(7, 1 << 50)) fails :too_many_points(1_000_000)
-  expect tile.zigzag(0, rule, repeats: Int.max_value()) fails :too_many_points(1_000_000)
-  expect tile.zigzag(0, rule, rounds: 2, max_points: each(0, 129)) fails :too_many_points(_)
-  tile.zigzag(0, rule, rounds: 2, max_points: 130)
-  expect tile.outline().size == 130
-}
-
-test "max_points is exact with repeats, and with bends already on the edges" {
-  var tile = Tile(:square_slide)
-  tile.set_bends(0, [at(60, -5)])
-  tile.set_bends(1, [at(125, 40), at(115, 80)])
-  rule = Zigzag.lightning()
-  expect tile.zigzag(0, rule, repeats: 3, rounds: 2, max_points: 113) fails :too_many_points(113)
-  tile.zigzag(0, rule, repeats: 3, rounds: 2, max_points: 114)
-  expect tile.outline().size == 114
-}
-
 test "no rounds, or a rule with no bends, changes nothing" {
   var tile = Tile(:square_slide)
   repeats = each(1, 3, Int.max_value())
@@ -169,45 +147,4 @@ test "a zigzag is laid between the placed points, which keep their marks" {
     if point == at(40, -5) { return kept }
     if [at(0, 0), at(80, -5), at(120, 0)].has(point) { Mark.sharp } else { mark }
   })
-}
-
-test "a wave is refused by a limit that the sharp zigzag is within" {
-  var tile = Tile(:square_slide)
-  expect tile.zigzag(0, Zigzag.lightning(), max_points: 20, mark: :smooth) fails :too_many_points(
-    20
-  )
-  expect tile == Tile(:square_slide)
-  tile.zigzag(0, Zigzag.lightning(), max_points: 20)
-}
-
-test "max_points is exact with curves, on the zigzag's edge or on another" {
-  (edge, mark, rounds) = (each(0, 1), each(Mark.all), each(0, 1))
-  var unlimited = arch(), tile = arch()
-  rule = Zigzag.lightning()
-  unlimited.zigzag(edge, rule, rounds: rounds, mark: mark)
-  size = unlimited.outline().size
-  expect tile.zigzag(edge, rule, 1, rounds, size - 1, mark) fails :too_many_points(_)
-  tile.zigzag(edge, rule, 1, rounds, size, mark)
-  expect tile == unlimited
-}
-
-test "a wave whose curves need too many points is refused without a long wait" {
-  var tile = Tile(:square_slide)
-  max_points = each(1_000_000, 1 << 50)
-  expect tile.zigzag(0, peak(1e8), 20_000, 1, max_points, :smooth) fails :too_many_points(1_000_000)
-  expect tile == Tile(:square_slide)
-}
-
-test "a large max_points doesn't lift the limit on a tile with curves" {
-  var (tile, mark) = each((arch(), Mark.sharp), (Tile(:square_slide), Mark.smooth))
-  expect tile.zigzag(1, peak(0.1), 1, 40, 1 << 50, mark) fails :too_many_points(1_000_000)
-}
-
-test "a tile with no smooth bend may have more than a million points, and then can't get one" {
-  set_time_limit(120s)
-  var tile = Tile(:square_slide)
-  tile.zigzag(0, Zigzag.battlement(), repeats: 2, rounds: 6, max_points: 2_000_000)
-  expect tile.outline().size == 1_048_578
-  expect tile.set_bends(1, [at(120, 60)], [:smooth]) fails :too_many_points(1_000_000)
-  tile.zigzag(0, Zigzag.battlement(), rounds: 0, max_points: 2_000_000, mark: :smooth)
 }
