@@ -1,4 +1,4 @@
-import interlock { Mark, Point, Refusal, Tile }
+import interlock { Mark, Point, Tile }
 import ./helpers { arch, at, id, passes, window_at }
 
 test "a smooth bend makes an arch, and its partner the same one" {
@@ -66,6 +66,3 @@ test "two placed points at one place touch, whatever their marks" {
   expect tile.set_bends(0, [at(0, 0), at(60, -30)], [first, second]) fails :touches_itself(_)
   expect tile.set_bends(0, [at(60, -30), at(0, 0)], [first, second]) fails :touches_itself(_)
 }
-
-expect "{Refusal.too_many_points(1_000_000)}"
-  == "the outline would have more points than the limit of 1,000,000"

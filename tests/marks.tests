@@ -1,4 +1,4 @@
-import interlock { Mark, Point, Refusal, Tile }
+import interlock { Mark, Point, Tile }
 import ./helpers { arch, at, id }
 
 test "a bend can be marked from either partner" {
@@ -19,9 +19,6 @@ test "a partner's marks run backward after a slide, and forward after a flip" {
   flipped.mark_bends(1, [:smooth, :sharp])
   expect flipped.marks[3] == [:sharp, :smooth, :sharp, :sharp]
 }
-
-expect "{Refusal.is_corner}"
-  == "a corner can't be marked or removed, and has to stay at the end of its edge"
 
 test "marking a corner, or what isn't there, is refused" {
   var tile = arch()

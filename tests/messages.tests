@@ -3,6 +3,15 @@
 import interlock { ColorError, Mark, Point, Refusal, Scheme, Tile, WindowError }
 import ./helpers { at, curvy, window_at }
 
+expect "{Refusal.is_corner}"
+  == "a corner can't be marked or removed, and has to stay at the end of its edge"
+
+expect "{Refusal.too_many_points(1_000_000)}"
+  == "the outline would have more points than the limit of 1,000,000"
+
+expect "{ColorError.bad_color_count}" == "the number of colors has to be from 2 to 6"
+expect "{ColorError.too_few_colors(3)}" == "the scheme needs 3 colors to keep neighbors different"
+
 fn misfit_message(attempt: fn() fails Refusal) -> Text {
   attempt() catch refusal {
     expect refusal is :does_not_fit

@@ -1,4 +1,4 @@
-import interlock { Address, ColorError, Placement, Scheme, Tile, Window }
+import interlock { Address, Placement, Scheme, Tile, Window }
 import ./helpers { arch, block, curvy, nine_squares, window_at }
 
 const sixteen_squares = window_at(10_000.0, 10_000.0, 460_000.0, 460_000.0)
@@ -93,9 +93,6 @@ test "a narrow border may miss some of the palette" {
   placements = Tile(:square_slide_half_turn).placements_in_colors(border, 6)
   expect tally(placements, 6) == [51, 101, 50, 0, 0, 0]
 }
-
-expect "{ColorError.bad_color_count}" == "the number of colors has to be from 2 to 6"
-expect "{ColorError.too_few_colors(3)}" == "the scheme needs 3 colors to keep neighbors different"
 
 test "a program that gives no number has just the two old refusals to match" {
   _ = Tile(:square_slide).placements(nine_squares, 8) catch refusal {
