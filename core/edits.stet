@@ -180,12 +180,15 @@ pub fn Tile.zigzag(
 
   path = @path(edge)
   if repeats < 1 or rounds < 0 { fail :bad_zigzag_count }
+
+  // `max_points` limits any tile, and can't lift the limit that every curved one has.
+  curved_limit = min(max_points, max_curved_points)
   will_curve = @curves is not none or (mark is :smooth and not rule.does_nothing(rounds))
-  limit = if will_curve { min(max_points, max_curved_points) } else { max_points }
+  limit = if will_curve { curved_limit } else { max_points }
   growth = rule.growth(repeats, rounds) else fail :too_many_points(limit)
 
-  // The edge and its partner grow alike. This only counts the placed points, so as not to make too
-  // many of those. The curves' points are counted once they're traced.
+  // The edge and its partner grow alike. This counts the placed points before they're made, and
+  // they're all that a sharp tile has. A curved one is counted again once it's traced.
   growing = 2 * (path.size - 1)
   others = point_count(@edges) - growing
   if limit <= 0 or growth > (limit - others) / growing { fail :too_many_points(limit) }
@@ -193,7 +196,7 @@ pub fn Tile.zigzag(
   points = rule.applied(path, @grid(), repeats, rounds) else fail :out_of_range
   proof zigzag_spreads(path, @grid(), rule, repeats, rounds)
   marks = padded(@marks[edge], growth, mark)
-  self = @with_edge(edge, points, marks, max_points)
+  self = @with_edge(edge, points, marks, curved_limit)
 }
 
 // This tile with new points and marks on one edge, and their copies on its partner.
@@ -202,15 +205,16 @@ fn Tile.with_edge(
   edge: Int,
   take path: List<Point>,
   take path_marks: List<Mark>,
-  max_points: Int = max_curved_points,
+  curved_limit: Int = max_curved_points,
 ) -> Tile fails Refusal {
   proved require 0 <= edge < @edges.size, has_same_ends(@edges[edge], path)
   proved require path_marks.size == path.size
   proved require path_marks[0] is :sharp, path_marks[path.size - 1] is :sharp
+  proved require curved_limit <= max_curved_points
   claim never fails :bad_zigzag_count
   claim if succeeds { has_new_edge(self, result, edge, old path, old path_marks) }
-  claim if succeeds and result.curves is some(curves) { joined(curves).size <= max_points }
-  claim if fails and max_points >= max_curved_points {
+  claim if succeeds and result.curves is some(curves) { joined(curves).size <= curved_limit }
+  claim if fails and curved_limit == max_curved_points {
     every other: Tile {
       not has_new_edge(self, other, edge, old path, old path_marks)
     }
@@ -234,7 +238,7 @@ fn Tile.with_edge(
     marks_agree(marks[edge], link, other.marks[link.partner], marks[link.partner])
   }
 
-  checked_tile(@scheme, edges, marks, max_points)
+  checked_tile(@scheme, edges, marks, curved_limit)
 }
 
 fn Tile.move_corner(edit self, corner: Size, to: Point) fails Refusal {

@@ -129,22 +129,23 @@ fn Tile.drawn_edges(self) -> [List<Point>] {
   if @curves is some(curves) { curves } else { @edges }
 }
 
-// Makes the tile that has these edges and marks, if its outline is sound. `max_points` only limits
-// a tile that has curves.
+// Makes the tile that has these edges and marks, if its outline is sound. If it has curves, it may
+// have `curved_limit` points at most. A tile without them has no limit.
 fn checked_tile(
   scheme: Scheme,
   take edges: List<List<Point>>,
   take marks: List<List<Mark>>,
-  max_points: Int = max_curved_points,
+  curved_limit: Int = max_curved_points,
 ) -> Tile fails Refusal {
   proved require is_closed(edges), partners_match(edges, layout_of(scheme).links)
   proved require marks_fit(edges, marks, layout_of(scheme).links)
+  proved require curved_limit <= max_curved_points
   claim if succeeds {
     result.scheme == scheme and result.edges == old edges and result.marks == old marks
   }
 
-  claim if succeeds and result.curves is some(curves) { joined(curves).size <= max_points }
-  claim if fails and max_points >= max_curved_points {
+  claim if succeeds and result.curves is some(curves) { joined(curves).size <= curved_limit }
+  claim if fails and curved_limit == max_curved_points {
     every tile: Tile {
       tile.scheme != scheme or tile.edges != old edges or tile.marks != old marks
     }
@@ -156,9 +157,8 @@ fn checked_tile(
   }
 
   if not edges.all(path => path.all(is_in_range)) { fail :out_of_range }
-  limit = min(max_points, max_curved_points)
-  curves = traced_edges(scheme, edges, marks) else fail :too_many_points(limit)
-  if point_count(curves) > limit { fail :too_many_points(limit) }
+  curves = traced_edges(scheme, edges, marks) else fail :too_many_points(curved_limit)
+  if point_count(curves) > curved_limit { fail :too_many_points(curved_limit) }
   check_outline(curves)
   Tile { scheme, edges, marks, curves }
 }
