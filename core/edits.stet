@@ -1,5 +1,8 @@
 // The edits that reshape a tile. Each works on a copy of the edges, which replaces them only if its
 // outline is sound.
+//
+// A path and its marks always include both corners. Only `set_bends` and `mark_bends` are given
+// lists without them, and they add the corners at once.
 
 part of tile
 
@@ -15,11 +18,11 @@ pub fn Tile.set_bends(edit self, edge: Int, bends: [Point], marks: [Mark]? = non
     every other: Tile { not has_new_bends(old self, other, edge, bends, wanted) }
   }
 
-  before = @path(edge)
-  if marks is some(given) and given.size != bends.size { fail :does_not_fit }
+  @check_has_edge(edge)
+  before = @edges[edge]
   path = [before[0]] + bends + [before[before.size - 1]]
   path_marks = if marks is some(given) {
-    [Mark.sharp] + given + [Mark.sharp]
+    marks_with_corners(given, path)
   } else {
     List.filled(path.size, Mark.sharp)
   }
@@ -45,15 +48,13 @@ pub fn Tile.add_point(edit self, id: PointId, point: Point) fails Refusal {
 
   claim if succeeds { changes_only_pair(old self, self, id.edge) }
 
-  path = @path_with(id)
+  @check_has_point(id)
   if id.index == 0 { fail :is_corner }
-  marks = @marks[id.edge]
+  var path = copy @edges[id.edge], marks = copy @marks[id.edge]
   mark = if is_curved(marks, id.index) { Mark.smooth } else { Mark.sharp }
-  @set_bends(
-    id.edge,
-    path[1..id.index] + [point] + path[id.index..path.size - 1],
-    marks[1..id.index] + [mark] + marks[id.index..path.size - 1],
-  )
+  path.insert(id.index, point)
+  marks.insert(id.index, mark)
+  self = @with_edge(id.edge, path, marks)
 }
 
 // Drags a bend or a corner, along with its copies. Only where it ends up matters, so it may jump
@@ -73,11 +74,12 @@ pub fn Tile.move_point(edit self, id: PointId, to: Point) fails Refusal {
     }
   }
 
-  path = @path_with(id)
+  @check_has_point(id)
   if @corner_at(id) is some(corner) { return @move_corner(corner, to) }
   spec unmoved = self
-  marks = copy @marks[id.edge][1..path.size - 1]
-  @set_bends(id.edge, path[1..id.index] + [to] + path[id.index + 1..path.size - 1], marks)
+  var path = copy @edges[id.edge]
+  path[id.index] = to
+  self = @with_edge(id.edge, path, copy @marks[id.edge])
 
   // Without this step the proof only just passes, and a caller's release might miss it.
   proof same_marks_everywhere(unmoved, self, id.edge)
@@ -85,8 +87,9 @@ pub fn Tile.move_point(edit self, id: PointId, to: Point) fails Refusal {
 
 // Whether a point is a corner that the pattern turns about, and so can't be dragged.
 pub fn Tile.is_pinned(self, id: PointId) -> Bool fails Refusal {
-  point = @path_with(id)[id.index]
+  @check_has_point(id)
   corner = @corner_at(id) else return false
+  point = @edges[id.edge][id.index]
   with_corner_at(@corners(), @links(), corner, Point { ..point, x: point.x + 1 }) is none
 }
 
@@ -97,14 +100,12 @@ pub fn Tile.remove_point(edit self, id: PointId) fails Refusal {
   claim if succeeds { @marks[id.edge] == (old @marks)[id.edge].without(id.index) }
   claim if succeeds { changes_only_pair(old self, self, id.edge) }
 
-  path = @path_with(id)
+  @check_has_point(id)
   if @corner_at(id) is not none { fail :is_corner }
-  marks = @marks[id.edge]
-  @set_bends(
-    id.edge,
-    path[1..id.index] + path[id.index + 1..path.size - 1],
-    marks[1..id.index] + marks[id.index + 1..path.size - 1],
-  )
+  var path = copy @edges[id.edge], marks = copy @marks[id.edge]
+  _ = path.remove(id.index)
+  _ = marks.remove(id.index)
+  self = @with_edge(id.edge, path, marks)
 }
 
 // Makes a bend sharp or smooth, along with its copy.
@@ -118,10 +119,13 @@ pub fn Tile.mark_bend(edit self, id: PointId, mark: Mark) fails Refusal {
     @edges == old @edges and changes_only_pair(old self, self, id.edge)
   }
 
-  path = @path_with(id)
+  @check_has_point(id)
   if @corner_at(id) is not none { fail :is_corner }
-  marks = @marks[id.edge]
-  @mark_bends(id.edge, marks[1..id.index] + [mark] + marks[id.index + 1..path.size - 1])
+  spec before = self
+  var marks = copy @marks[id.edge]
+  marks[id.index] = mark
+  self = @with_edge(id.edge, copy @edges[id.edge], marks)
+  proof same_path_same_edges(before, self, id.edge)
 }
 
 // Marks all of an edge's bends in one edit. `marks` has one for each bend, and none for the
@@ -133,9 +137,10 @@ pub fn Tile.mark_bends(edit self, edge: Int, marks: [Mark]) fails Refusal {
     @edges == old @edges and changes_only_pair(old self, self, edge)
   }
 
+  @check_has_edge(edge)
   spec before = self
-  path = @path(edge)
-  @set_bends(edge, copy path[1..path.size - 1], marks)
+  path = @edges[edge]
+  self = @with_edge(edge, copy path, marks_with_corners(marks, path))
   proof same_path_same_edges(before, self, edge)
 }
 
@@ -178,7 +183,7 @@ pub fn Tile.zigzag(
 
   claim if succeeds and @curves is some(curves) { joined(curves).size <= max_points }
 
-  path = @path(edge)
+  @check_has_edge(edge)
   if repeats < 1 or rounds < 0 { fail :bad_zigzag_count }
 
   // `max_points` limits any tile, and can't lift the limit that every curved one has.
@@ -189,6 +194,7 @@ pub fn Tile.zigzag(
 
   // The edge and its partner grow alike. This counts the placed points before they're made, and
   // they're all that a sharp tile has. A curved one is counted again once it's traced.
+  path = @edges[edge]
   growing = 2 * (path.size - 1)
   others = point_count(@edges) - growing
   if limit <= 0 or growth > (limit - others) / growing { fail :too_many_points(limit) }
@@ -260,15 +266,13 @@ fn Tile.move_corner(edit self, corner: Size, to: Point) fails Refusal {
   self = checked_tile(@scheme, edges, copy @marks)
 }
 
-fn Tile.path(self, edge: Int) -> [Point] fails Refusal {
+fn Tile.check_has_edge(self, edge: Int) fails Refusal {
   if not (0 <= edge < @edges.size) { fail :no_such_edge }
-  @edges[edge]
 }
 
-fn Tile.path_with(self, id: PointId) -> [Point] fails Refusal {
-  path = @path(id.edge)
-  if not (0 <= id.index < path.size) { fail :no_such_point }
-  path
+fn Tile.check_has_point(self, id: PointId) fails Refusal {
+  @check_has_edge(id.edge)
+  if not (0 <= id.index < @edges[id.edge].size) { fail :no_such_point }
 }
 
 fn Tile.corners(self) -> List<Point> { @edges.map(path => path[0]) }
@@ -276,6 +280,12 @@ fn Tile.corners(self) -> List<Point> { @edges.map(path => path[0]) }
 fn Tile.corner_at(self, id: PointId) -> Size? {
   if id.index == 0 { return id.edge }
   if id.index == @edges[id.edge].size - 1 { following(id.edge, @edges.size) } else { none }
+}
+
+// A path's marks, from those of its bends. It's refused unless there's one for each bend.
+fn marks_with_corners(bend_marks: [Mark], path: [Point]) -> List<Mark> fails Refusal {
+  if bend_marks.size != path.size - 2 { fail :does_not_fit }
+  [Mark.sharp] + bend_marks + [Mark.sharp]
 }
 
 // Spreads marks out to every `stride`th index, with `filler` between them.
