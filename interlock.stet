@@ -26,6 +26,9 @@ pub type Link = layout.Link
 
 pub type Zigzag = zigzag.Zigzag
 pub type Offset = zigzag.Offset
+
+// No call takes this, since `zigzag` accepts any Int and refuses a bad one. It's exported because
+// callers may use it in their own types.
 pub type Repeats = zigzag.Repeats
 
 pub type Refusal = refusal.Refusal

@@ -6,6 +6,9 @@ import ./outline { following }
 
 // Moves one corner and all that are linked to it. It's none if they can't agree, which is when the
 // links lead back to the corner by a turn about it.
+//
+// This has to stay `internal`. A caller's release proves the `proved require` of every `pub fn`,
+// even in a private module, and that would draw in nearly all of the package's proofs.
 internal fn with_corner_at(
   corners: [Point],
   links: [Link],

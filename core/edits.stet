@@ -217,7 +217,13 @@ fn Tile.with_edge(
   proved require path_marks.size == path.size
   proved require path_marks[0] is :sharp, path_marks[path.size - 1] is :sharp
   proved require curved_limit <= max_curved_points
-  claim never fails :bad_zigzag_count
+
+  // Only the new outline can be at fault here. An edit needs this to claim when it makes any other
+  // refusal.
+  claim if fails refusal {
+    refusal is :out_of_range | :too_many_points(_) | :touches_itself(_)
+  }
+
   claim if succeeds { has_new_edge(self, result, edge, old path, old path_marks) }
   claim if succeeds and result.curves is some(curves) { joined(curves).size <= curved_limit }
   claim if fails and curved_limit == max_curved_points {

@@ -36,6 +36,7 @@ fn from_pairs(pairs: [(F64, F64)]) -> Zigzag {
   Zigzag { bends: pairs.map(((along, out)) => Offset { along, out }) }
 }
 
+// The counts that `Tile.zigzag` accepts.
 pub type Repeats = Int where it >= 1
 pub type Rounds = Int where it >= 0
 
