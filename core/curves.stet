@@ -23,8 +23,11 @@ pub fn is_curved(marks: [Mark], end: Int) -> Bool {
 
 // An edge's placed points, with the points of its curves between them. It's none if there would be
 // more than `max_curved_points`.
-pub fn traced(path: [Point], marks: [Mark], grid: Grid) -> List<Point>? {
-  require path.size >= 2
+//
+// This has to stay `internal`, or its `proved require` would make every caller's release prove most
+// of the package.
+internal fn traced(path: [Point], marks: [Mark], grid: Grid) -> List<Point>? {
+  proved require path.size >= 2
   claim if result is some(trace) { runs_through(trace, path) }
 
   var points: List<Point> = [path[0]]

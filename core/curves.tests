@@ -1,3 +1,6 @@
+import random
+import ../tests/true_curves { expect_true_to_curves }
+
 fn points(pairs: [(Int, Int)]) -> List<Point> { pairs.map(((x, y)) => Point { x, y }) }
 
 // Only the ends are sharp.
@@ -62,4 +65,26 @@ test "two placed points at one place both stay" {
 test "tracing stops at a million points" {
   teeth = List.filled_by(100_000, index => Point { x: index, y: index % 2 * 1_000_000_000 })
   expect smoothed(teeth) is none
+}
+
+// Few such edges would make a sound tile, so this traces them alone.
+test "a lone edge's trace is true to its curves, from a few steps across to the whole range" {
+  (grid, reach) = (each(Grid.all), each(8, 60, 1000, 1_000_000, 1_000_000_000))
+  var rng = random.new(5)
+  for _ in 0..(if reach <= 1000 { 300 } else { 2 }) {
+    path = Set.of(List.filled_by(5, _ => {
+      Point { x: rng.below(2 * reach + 1) - reach, y: rng.below(2 * reach + 1) - reach }
+    })).keys()
+
+    marks = List.filled_by(path.size, index => {
+      if 0 < index < path.size - 1 and rng.below(4) > 0 { Mark.smooth } else { Mark.sharp }
+    })
+
+    trace = traced(path, marks, grid) else panic("it has far fewer than a million points")
+
+    // An edge that runs over a placed point can't be cut there, and no tile could have it.
+    if path.all(point => trace.count(it => it == point) <= 1) {
+      expect_true_to_curves(path, marks, grid, trace)
+    }
+  }
 }
