@@ -1,7 +1,11 @@
 # interlock
-A Stet package for interlocking shapes that repeat, like Escher's birds and lizards. Pick a tiling scheme and reshape one tile. Its partner edges follow, so its copies always fit together by sliding, turning or flipping. You get back the tile, the placements that cover a window, and up to six colors that keep neighbors different.
+This is a Stet package for drawing interlocking shapes that repeat, like Escher's birds and lizards. You reshape one tile, and the package carries each edit to the edge that has to match it. So the tile's copies always fit together by sliding, turning or flipping. It tells you where to draw those copies, and gives them up to six colors that keep neighbors different.
 
-Add it to your program with `stet add DIR art/interlock`, where DIR is this folder.
+## Making a pattern
+Add the package to your program with `stet add DIR art/interlock`, where DIR is this folder. A pattern then takes three steps.
+1. Make a tile from a *scheme*, which says how its edges pair up as *partners*. There are 28, listed under "Schemes".
+2. Reshape the tile. An edit that would make its outline touch or cross itself is refused, and changes nothing.
+3. Ask for the *placements* that cover a rectangular *window*. Each gives the place and the color of one copy.
 
 ```stet
 import art/interlock { Point, PointId, Tile, Window, Zigzag }
@@ -29,14 +33,40 @@ fn main() {
 }
 ```
 
-demo/main.stet draws SVG pictures of a flock of birds in three colors, and of every scheme:
+The program prints the refusal, the size of the outline and a line for each of twelve copies. A matrix's six numbers are in the order that SVG and a canvas take them.
+
+```text
+refused: the outline would touch or cross itself
+186 points
+color 2 at [1, 0, 0, 1, -120000, -120000]
+color 3 at [1, 0, 0, 1, 0, -120000]
+color 0 at [1, 0, 0, 1, 120000, -120000]
+color 1 at [1, 0, 0, 1, 240000, -120000]
+color 3 at [1, 0, 0, 1, -120000, 0]
+color 0 at [1, 0, 0, 1, 0, 0]
+color 1 at [1, 0, 0, 1, 120000, 0]
+color 2 at [1, 0, 0, 1, 240000, 0]
+color 0 at [1, 0, 0, 1, -120000, 120000]
+color 1 at [1, 0, 0, 1, 0, 120000]
+color 2 at [1, 0, 0, 1, 120000, 120000]
+color 3 at [1, 0, 0, 1, 240000, 120000]
+```
+
+For a larger example, demo/main.stet draws SVG pictures of a flock of birds in three colors, and of every scheme:
 
     stet build demo/main.stet -o tmp/demo
     tmp/demo > tmp/birds.svg
     tmp/demo gallery > tmp/gallery.svg
 
+## Coordinates
+A tile is drawn on a *lattice*, which is a grid of points that are one *step* apart. A `Point` is a place on the lattice, in whole numbers of steps, and that's why copies are exact. A new tile is about 120,000 steps across. Some schemes have a square lattice, and others have a triangular one, whose axes are 60 degrees apart.
+
+A `Position` and a `Window` are in the ordinary plane, where the axes are at right angles, y points up and one unit is one step. `tile.grid()` converts between the two. Its `position` finds a point in the plane, `snap` rounds a position to the lattice, and `matrix` gives a transform as it acts in the plane.
+
 ## Tiles
-`tile.edges` run counterclockwise, with y up. Each lists its points from one corner to the next, and the points between those are its *bends*. Corners and bends are the *placed points*, and a *piece* runs from one to the next. A `PointId` names `tile.edges[edge][index]`, whose `Mark` is `tile.marks[edge][index]`: `:sharp` or `:smooth`. Corners are always sharp. A side that turns about its own middle is two edges, with a pinned corner between them.
+`tile.edges` run counterclockwise. Each lists its points from one corner to the next, and the points between those are its *bends*. Corners and bends are the *placed points*, and a *piece* runs from one to the next. A side that turns about its own middle is two edges, with a corner between them that can't move.
+
+A `PointId` names `tile.edges[edge][index]`. That point's `Mark` is `tile.marks[edge][index]`, which is `:sharp` if the outline turns there, or `:smooth` if it curves through. Corners are always sharp.
 
 | Call | What it does |
 |-|-|
@@ -48,24 +78,50 @@ demo/main.stet draws SVG pictures of a flock of birds in three colors, and of ev
 | `set_bends(edge, points, marks)` | Redraws a whole edge, with a mark for each bend. Without `marks`, all are sharp. |
 | `zigzag(edge, rule, repeats, rounds)` | Replaces the straight line between each two placed points with `repeats` copies of a rule, and applies it again to the result in each further round. Use `Zigzag.lightning()`, `snowflake()` or `battlement()`, or list your own `Offset`s. The new bends are sharp, or with `mark: :smooth` they draw waves. |
 | `outline()`, `links()` | Return every point in order, with the curves' points, and each edge's partner with the transform that lays it there. |
-| `placements(window)` | Returns each copy whose bounding box meets the window, with a transform and a color below `color_count()`, which is 2 or 3. |
-| `placements_in_colors(window, n)` | Returns the same copies, in the same order, with colors from 0 to n - 1. |
 | `point_near(position, radius)`, `segment_near(position, radius)` | Find the placed point, or the piece of the outline, that's under a pointer. To edit through any copy, undo its `transform` with `inverse()` first. |
 | `Tile.from_edges(scheme, edges, marks)` | Makes a saved tile again from those three fields. Without `marks`, every bend is sharp. For undo, just keep a copy of the tile. |
 
 An edit that can't be made fails with a `Refusal`. `:touches_itself` holds two segments that would touch, for an editor to highlight.
 
-**Counts.** A zigzag's `repeats` has to be 1 or more, and its `rounds` 0 or more. Any other whole number fails with `:bad_zigzag_count`, even if the zigzag would have changed nothing. A missing edge is reported before that, and too many points after it.
+### Curves
+A piece with two sharp ends is straight, and any other is a cubic Bézier curve in the plane. At a smooth end, its handle is parallel to the line through that bend's two neighbors, and a third as long as the distance between the piece's ends. At a sharp end, it's halfway to the other end's handle. `outline()` follows a curve by straight lines between lattice points, to within 10 steps. Refusals, placements and `segment_near` all go by that outline.
 
-**Curves.** A piece with two sharp ends is straight, and any other is a cubic Bézier curve in the plane. At a smooth end, its handle is parallel to the line through that bend's two neighbors, and a third as long as the distance between the piece's ends. At a sharp end, it's halfway to the other end's handle. `outline()` follows a curve by straight lines between lattice points, to within 10 steps. Refusals, placements and `segment_near` all go by that outline.
+## Copies and colors
+`tile.placements(window)` returns each copy whose bounding box meets the window, with its `transform`, `color` and `address`. A pattern is made of one small group of copies, called a *repeat*, which is laid out in columns and rows. An address gives a repeat's `column` and `row`, and its `aspect` says which of that repeat's copies it is.
 
-**Colors.** You can have from 2 to 6, and any other number fails with the `ColorError` `:bad_color_count`. `color_count()` is the fewest that keep a scheme's neighbors different. It's 3 on the 15 schemes where an odd number of tiles meet at a corner: the seven hexagons, the five pentagons, the diamond and the triangle with thirds of a turn, and the kite with sixths. There 2 fails with `:too_few_colors`. A bad window is reported before either, and too many tiles after. With n colors, each is on equally many copies in any block of n by n of the pattern's repeats, which a placement's `address` counts in columns and rows. But a small picture, or a narrow border however long, may miss some of the palette.
+Colors are numbered from 0. `placements` uses the fewest that keep neighbors different, and `tile.color_count()` says how many that is. It's 3 on the 15 schemes where an odd number of tiles meet at a corner: the seven hexagons, the five pentagons, the diamond and the triangle with thirds of a turn, and the kite with sixths. On the others it's 2.
 
-**Coordinates.** A `Point` is on the tile's lattice, in whole numbers, so copies are exact. Some schemes have a triangular lattice, whose axes are 60 degrees apart. Windows and `Position`s are in the ordinary plane, and `tile.grid()` converts with `position`, `snap` and `matrix`.
+`tile.placements_in_colors(window, n)` returns the same copies, in the same order, with colors from 0 to n - 1. Each color is on equally many copies in any block of n by n repeats. But a small picture, or a narrow border however long, may miss some of the palette.
 
-**Limits.** A tile's coordinates stay within 1,000,000,000 either way, which is some 8,000 tiles, and a window within 2^52. `zigzag` has a `max_points` and both calls for placements a `max_tiles`, each a million unless you pass another. Either may be any whole number. One that's 0 or negative refuses everything, and the refusal has the number that you passed. `Int.max_value()` lifts the limit, and it's then up to you not to ask for more than memory holds. A tile with any smooth bend has a million outline points at most, whatever `max_points` is. An edit of a million-point outline takes about 0.2 s, with or without curves, and a million placements 0.02 s, or 0.03 s in more than the fewest colors. Long segments packed side by side, as in a spiral or a slanting comb, are slower to check: about 0.2 s for 40,000 points, and 10 s for a million. A tile that's stretched along a diagonal has a large bounding box, so its placements include many copies that are out of sight. One that's 100 tiles long gets 10,000 for the smallest window, and at 1,000 long it needs a larger `max_tiles`.
+## Limits
+### Ranges
+| Value | What's allowed | Refusal |
+|-|-|-|
+| A tile's coordinates | They may reach 1,000,000,000 either way, which is some 8,000 tiles. | `:out_of_range` |
+| A zigzag's counts | `repeats` has to be 1 or more, and `rounds` 0 or more, even if the zigzag would change nothing. | `:bad_zigzag_count` |
+| A window | Its size can't be negative, and its sides have to be within 2^52 of the origin. | `:bad_window` |
+| A number of colors | It has to be from 2 to 6. | `:bad_color_count` |
+| A number of colors | It can't be below `color_count()`. | `:too_few_colors` |
 
-**Releasing your program.** `stet release` needs no further step. If a claim of yours relies on the package's, your first release proves those again, which takes up to a minute. Under `must only panic explicitly`, it's proved that the colors from `placements` fit a palette of three, and those from `placements_in_colors` a palette of n. A `Placement` on its own may have any color up to 5, so a function that takes one has to say if it needs fewer. Other lookups, such as `tile.edges[0]`, need your own `else panic`. The package doesn't meet `must not panic`.
+### Points and copies
+- `zigzag` fails with `:too_many_points` if the outline would have more than `max_points`.
+- Both calls for placements fail with `:too_many_tiles` if the window needs more than `max_tiles`.
+- Each of those limits is a million unless you pass another, which may be any whole number. One that's 0 or negative refuses everything. `Int.max_value()` lifts the limit, and it's then up to you not to ask for more than memory holds.
+- A tile with any smooth bend has a million outline points at most, however it's made. `max_points` can lower that, but can't raise it.
+
+Either refusal holds the limit that applied. A zigzag with several faults is refused for a missing edge first, then for a bad count, and then for too many points. Placements are refused for a bad window first, then for the number of colors, and then for too many tiles.
+
+### Speed
+An edit of a million-point outline takes about 0.2 s, with or without curves. A million placements take about 0.02 s, or 0.03 s in more than the fewest colors.
+
+Two kinds of shape cost more:
+- Long segments that are packed side by side, as in a spiral or a slanting comb, are slow to check. They take about 0.2 s for 40,000 points, and 10 s for a million.
+- A tile that's stretched along a diagonal has a large bounding box, so its placements include many copies that are out of sight. One that's 100 tiles long gets 5,000 to 10,000 for the smallest window, and at 1,000 long it may need a larger `max_tiles`.
+
+## Releasing your program
+`stet release` needs no further step. If a claim of yours relies on the package's, your first release proves those again, which takes up to a minute.
+
+Under `must only panic explicitly`, it's proved that the colors from `placements` fit a palette of three, and those from `placements_in_colors` a palette of n. A `Placement` on its own may have any color up to 5, so a function that takes one has to say if it needs fewer. Other lookups, such as `tile.edges[0]`, need your own `else panic`. The package doesn't meet `must not panic` or `must terminate`.
 
 ## Schemes
 `Scheme.all` has Heesch's 28 types, and `scheme.symbol` is his name for one. Each name below begins with a shape, as in `:hexagon_third_turn`.
@@ -125,10 +181,11 @@ Some of these rules rest on checks of each scheme, which are made when the packa
 - The whole outline is within 10 steps of the true curve, has the placed points in order, and has no extra points on a straight piece. That's compared with a separate formula, on all 28 schemes, and on single edges from a few steps across to the whole range.
 - Two placed points at one place are refused when the tile has curves.
 - An edge has only one copy against it, so any two copies that share a segment differ in color.
-- Each scheme starts as the shape that it's named for, and its links are rigid moves that match its Heesch symbol. Its `color_count()` is as few as will do, so 2 colors are only refused where they can't work. With that many, it has the colors that it had before there was a choice.
+- Each scheme starts as the shape that it's named for, and its links are rigid moves that match its Heesch symbol. Its `color_count()` is as few as will do, so 2 colors are only refused where they can't work.
+- Finished pictures keep their colors. The tests record the colors that `placements` gives on each scheme, and some examples in four to six colors.
 - Sound edits aren't refused, and only the corners that the pattern turns about are pinned. Adding, dragging and removing are compared with a model, on tiles with no curves. With curves, there are only single examples, such as a tile at the limit of a million points.
 - `max_points` and `max_tiles` are exact, so nothing that's within them is refused for its size. Each placement's bounding box comes within a step or two of its window.
 - No count or limit causes a panic, short of asking for more than memory holds. That's tried on generated numbers and on the extremes.
 - Programs that add the package can be released. The scripts in test/ release commands and a web page with no earlier proofs, and one of those uses every call. slow/release_every_claim.sh relies on the calls' claims too, so run it from this folder after you change a proof.
-- The wording of refusals.
-- The ready-made zigzags' shapes, picking, `position`, `matrix` and `inverse`. Zigzags and the picking of straight pieces are compared with separate formulas, on all 28 schemes, and each curved piece is picked at its ends and middle.
+- Each refusal has a message in plain words, and one about a limit gives that limit.
+- The ready-made zigzags have the shapes that they're named for, picking finds what's closest, and `position`, `matrix` and `inverse` give the right places. Zigzags and the picking of straight pieces are compared with separate formulas, on all 28 schemes, and each curved piece is picked at its ends and middle.
