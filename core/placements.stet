@@ -188,6 +188,8 @@ fn add_aspect(
   for row in first_row..end_row {
     invariant grew_from(before, placements, layout)
     invariant is_in_order(placements)
+
+    // This row comes after all that are listed, so adding it keeps the order.
     invariant every done in placements {
       done.address.aspect < aspect or (done.address.aspect == aspect and done.address.row < row)
     }

@@ -93,6 +93,8 @@ pub fn Tile.from_edges(
   }
 
   all_sharp = edges.map(path => List.filled(path.size, Mark.sharp))
+
+  // Any sharp tile with these edges has just these marks, so it won't be refused.
   prove every tile: Tile {
     if tile.edges == edges and are_all_sharp(tile.marks) { tile.marks == all_sharp }
   }
